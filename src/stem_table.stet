@@ -1,0 +1,136 @@
+// The packed table of stems, each with the number of its set of endings.
+//
+// The stems are in the order of their bytes, and each is written as a change to the one before:
+//
+//   1 byte   two counts: in the high half, the bytes to drop from the end of the previous stem,
+//            which are as few as possible, and in the low half, the bytes to add
+//   varints  for each of those halves that holds 15, the rest of its count
+//   bytes    the bytes to add
+//   varint   the number of the set
+//
+// No stem is ever repeated in full, so an entry's size depends only on the entry before it. The
+// starting points that a search needs are collected when the table is opened.
+
+import leb128
+
+// The value of a half byte whose count goes on in a varint.
+const long_count = 15
+
+// A search scans about this many bytes of the table.
+const bookmark_spacing = 32
+
+pub data Entry { stem: [u8], set: Size }
+
+pub data Malformed {}
+
+// The entries have to be in strictly rising order, and no stem may be empty.
+pub fn write(entries: [Entry], edit out: List<u8>) {
+  var previous: [u8] = []
+  for entry in entries {
+    kept = previous.common_prefix(entry.stem).size
+    dropped = previous.size - kept
+    added = entry.stem[kept..]
+    out.push(u8(min(dropped, long_count) * 16 + min(added.size, long_count)))
+    if dropped >= long_count { leb128.put(edit out, u64(dropped - long_count)) }
+    if added.size >= long_count { leb128.put(edit out, u64(added.size - long_count)) }
+    out.extend(added)
+    leb128.put(edit out, u64(entry.set))
+    previous = entry.stem
+  }
+}
+
+// An entry as it's stored. `next` is the offset of the one after it.
+data Change { dropped: Size, added: [u8], set: Size, next: Size }
+
+inline fn read_number(bytes: [u8], edit at: Int) -> Size? {
+  Size.of(try leb128.read(bytes, edit at))
+}
+
+inline fn read_count(half: u8, bytes: [u8], edit at: Int) -> Size? {
+  if half < long_count { return Int(half) }
+  Size.of(long_count + try read_number(bytes, edit at))
+}
+
+inline fn read_change(bytes: [u8], offset: Size) -> Change? {
+  counts = try bytes.get(offset)
+  var at = offset + 1
+  dropped = try read_count(counts >> 4, bytes, edit at)
+  added_size = try read_count(counts & 15, bytes, edit at)
+  added = try bytes.slice(at, at + added_size)
+  at += added_size
+  set = try read_number(bytes, edit at)
+  Change { dropped, added, set, next: at }
+}
+
+// Calls `visit` with each entry, the number of bytes that its stem shares with the one before, and
+// the offset of the next entry. Fails at the first entry that `write` couldn't have meant.
+fn scan<E>(bytes: [u8], visit: fn(Entry, Size, Size) fails E) fails E | Malformed {
+  var stem = List<u8>()
+  var offset: Size = 0
+  while offset < bytes.size {
+    change = read_change(bytes, offset) else fail Malformed {}
+    kept = Size.of(stem.size - change.dropped) else fail Malformed {}
+    first_added = change.added.first() else fail Malformed {}
+    if kept < stem.size and first_added <= stem[kept] { fail Malformed {} }
+    stem.truncate(kept)
+    stem.extend(change.added)
+    offset = change.next
+    visit(Entry { stem, set: change.set }, kept, offset)
+  }
+}
+
+// An entry whose whole stem is kept in memory, so that a search can start from it.
+data Bookmark { stem: List<u8>, set: Size, next: Size }
+
+pub type Table { bytes: [u8], bookmarks: List<Bookmark> }
+
+// Checks the table, and calls `visit` with each entry and the number of bytes that its stem shares
+// with the one before.
+pub fn open<E>(bytes: [u8], visit: fn(Entry, Size) fails E) -> Table fails E | Malformed {
+  var bookmarks = List<Bookmark>()
+  scan(bytes, (entry, kept, next) => {
+    // Long stems get fewer bookmarks, so that their copies never outgrow the table.
+    spacing = max(bookmark_spacing, entry.stem.size)
+    is_due = if bookmarks.last() is some(last) { next - last.next >= spacing } else { true }
+    if is_due {
+      bookmarks.push(Bookmark { stem: copy entry.stem, set: entry.set, next })
+    }
+
+    visit(entry, kept)
+  })
+
+  Table { bytes, bookmarks }
+}
+
+pub fn Table.each_entry<E>(self, visit: fn(Entry) fails E) fails E {
+  scan(@bytes, (entry, _, _) => visit(entry)) catch Malformed(_) {
+    panic("the table was checked when it was opened")
+  }
+}
+
+// Returns the number of the stem's set, or none if the table doesn't have the stem.
+pub fn Table.find(self, stem: [u8]) -> Size? {
+  after = @bookmarks.partition_point(bookmark => not stem.less(bookmark.stem))
+  start = try @bookmarks.get(after - 1)
+
+  // The stems on the way are never rebuilt. It's enough to know how long the current one is, and
+  // how many of its bytes match.
+  var size = start.stem.size, matched = stem.common_prefix(start.stem).size
+  var set = start.set, offset = start.next
+  while matched < stem.size {
+    change = try read_change(@bytes, offset)
+    kept = size - change.dropped
+    if kept < matched { return none }  // A byte that matched has grown, so we're past the stem.
+    if kept == matched {
+      common = change.added.common_prefix(stem[matched..]).size
+      matched += common
+      if change.added.get(common) is some(theirs) {
+        if theirs > (try stem.get(matched)) { return none }
+      }
+    }
+
+    (size, set, offset) = (kept + change.added.size, change.set, change.next)
+  }
+
+  set
+}
