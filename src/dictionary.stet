@@ -1,0 +1,114 @@
+// The dictionary file, and the words that it accepts.
+//
+//   5 bytes  "STEM", and the format's version, which is 1
+//   varint   the number of sets of endings, which are numbered from 1
+//   sets     each is a varint count and that many endings in rising order, and each ending is a
+//            varint size and that many bytes of UTF-8
+//   table    the stems, as stem_table.stet describes
+//   4 bytes  the CRC-32 of all that comes before, lowest byte first
+
+import crc
+import cursor
+import leb128
+import ./layout { Endings, Layout }
+import ./stem_table
+import ./utf8
+
+const magic = "STEM"
+const version = 1
+const checksum_size = 4
+
+pub table Unreadable | message: LogLine {
+  not_a_dictionary   | "this isn't a packed dictionary"
+  unknown_version    | "this dictionary was packed by another version"
+  damaged            | "this dictionary is damaged"
+}
+
+pub fn encode(contents: Layout) -> List<u8> {
+  var bytes = concat([magic, [version]])
+  stored_sets = contents.sets[layout.whole_word + 1..]
+  leb128.put(edit bytes, u64(stored_sets.size))
+  for endings in stored_sets {
+    leb128.put(edit bytes, u64(endings.size))
+    for ending in endings { cursor.put_length_prefixed(edit bytes, ending) }
+  }
+
+  stem_table.write(contents.entries, edit bytes)
+  bytes.put_le32(crc.crc32(0, bytes))
+  bytes
+}
+
+// The stems stay packed in the file's bytes, which a Dictionary borrows.
+pub type Dictionary {
+  pub readonly sets: List<Endings>,
+  stems: stem_table.Table,
+  longest_ending: Size,
+}
+
+pub fn open(file: [u8]) -> Dictionary fails Unreadable {
+  var reader = cursor.new(checked_body(file))
+  sets = read_sets(edit reader) catch cursor.Error(_) { fail Unreadable.damaged }
+  stems = stem_table.open(reader.rest, (entry, kept) => {
+    if entry.set >= sets.size { fail Unreadable.damaged }
+
+    // The characters that end within the kept bytes were checked with an earlier stem.
+    unchecked = entry.stem[utf8.char_start(entry.stem, max(kept - 1, 0))..]
+    if unchecked.utf8() is none { fail Unreadable.damaged }
+  }) catch stem_table.Malformed(_) {
+    fail Unreadable.damaged
+  }
+
+  var longest_ending: Size = 0
+  for endings in sets {
+    for ending in endings { longest_ending = max(longest_ending, ending.size) }
+  }
+
+  Dictionary { sets, stems, longest_ending }
+}
+
+// Returns what's between the version and the checksum.
+fn checked_body(file: [u8]) -> [u8] fails Unreadable {
+  if not file.starts_with(magic) { fail :not_a_dictionary }
+  end = file.size - checksum_size
+  body = file.slice(magic.size + 1, end) else fail :damaged
+  if file[magic.size] != version { fail :unknown_version }
+  if file.load_le32(end) != crc.crc32(0, file[..end]) { fail :damaged }
+  body
+}
+
+fn read_sets(edit reader: cursor.Cursor) -> List<Endings> {
+  var sets = layout.built_in_sets()
+  for _ in 0..reader.varint_size() {
+    var endings = List<[u8]>()
+    for _ in 0..reader.varint_size() {
+      ending = reader.length_prefixed()
+      if ending.utf8() is none { fail Unreadable.damaged }
+      if endings.last() is some(previous) and not previous.less(ending) { fail Unreadable.damaged }
+      endings.push(ending)
+    }
+
+    sets.push(endings)
+  }
+
+  sets
+}
+
+// Returns true if the word is some stem followed by an ending from that stem's own set.
+pub fn Dictionary.accepts(self, word: [u8]) -> Bool {
+  for split in reverse max(word.size - @longest_ending, 1)..=word.size {
+    if @stems.find(word[..split]) is some(set) and has_ending(@sets[set], word[split..]) {
+      return true
+    }
+  }
+
+  false
+}
+
+fn has_ending(endings: Endings, ending: [u8]) -> Bool {
+  at = endings.partition_point(other => other.less(ending))
+  at < endings.size and endings[at] == ending
+}
+
+pub fn Dictionary.each_stem<E>(self, visit: fn(stem_table.Entry) fails E) fails E {
+  @stems.each_entry(visit)
+}
