@@ -28,14 +28,22 @@ pub fn encode(contents: Layout) -> List<u8> {
   var bytes = concat([magic, [version]])
   stored_sets = contents.sets[layout.whole_word + 1..]
   leb128.put(edit bytes, u64(stored_sets.size))
-  for endings in stored_sets {
-    leb128.put(edit bytes, u64(endings.size))
-    for ending in endings { cursor.put_length_prefixed(edit bytes, ending) }
-  }
-
+  for endings in stored_sets { write_set(endings, edit bytes) }
   stem_table.write(contents.entries, edit bytes)
   bytes.put_le32(crc.crc32(0, bytes))
   bytes
+}
+
+fn write_set(endings: Endings, edit out: List<u8>) {
+  leb128.put(edit out, u64(endings.size))
+  for ending in endings { cursor.put_length_prefixed(edit out, ending) }
+}
+
+// Returns the bytes that it takes to store a set.
+pub fn set_size(endings: Endings) -> Size {
+  var bytes = List<u8>()
+  write_set(endings, edit bytes)
+  bytes.size
 }
 
 // The stems stay packed in the file's bytes, which a Dictionary borrows.

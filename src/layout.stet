@@ -9,6 +9,9 @@ pub type Endings = List<[u8]>
 pub const whole_word = 0
 
 // The entries are in the order of their stems, and each one's `set` is an index into `sets`.
+//
+// Each word comes from just one entry, and a word that's also a stem comes from that stem's entry.
+// So any entry can be replaced by its whole words, and no stem will appear twice.
 pub data Layout { sets: List<Endings>, entries: List<Entry> }
 
 // Returns the sets that every dictionary starts with.

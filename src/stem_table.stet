@@ -39,6 +39,13 @@ pub fn write(entries: [Entry], edit out: List<u8>) {
   }
 }
 
+// Returns the bytes that it takes to store these entries as a table.
+pub fn size_of(entries: [Entry]) -> Size {
+  var bytes = List<u8>()
+  write(entries, edit bytes)
+  bytes.size
+}
+
 // An entry as it's stored. `next` is the offset of the one after it.
 data Change { dropped: Size, added: [u8], set: Size, next: Size }
 
