@@ -2,12 +2,19 @@
 
 import ./dictionary
 import ./layout
+import ./learning
+import ./pruning
 
 // The words have to be sorted and distinct.
 pub fn pack(words: [Str]) -> List<u8> {
   claim holds_exactly(result, words)
+  claim result.size <= dictionary.encode(layout.plain(words)).size
 
-  file = dictionary.encode(layout.plain(words))
+  learned = dictionary.encode(pruning.prune(learning.learn(words), words))
+
+  // Sets that each save bytes can still lose together, when they take credit for the same ones.
+  plain = dictionary.encode(layout.plain(words))
+  file = if learned.size < plain.size { learned } else { plain }
   if not holds_exactly(file, words) { panic("the packed dictionary differs from the word list") }
   file
 }

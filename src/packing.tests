@@ -1,3 +1,52 @@
+import ./layout { Layout }
+import ./samples { Language, Piece, measured_saving }
+import ./stem_table { Entry }
+
+test "a dictionary accepts just the listed words" (language: Language) {
+  words = language.words()
+  listed = Set.of(words)
+  file = pack(words.map(word => word[..]))
+  packed = dictionary.open(file)
+  for word in words {
+    expect packed.accepts(word)
+
+    // Each beginning of the word, with each piece as an ending.
+    for size in 0..=word.size {
+      start = word.bytes[..size].utf8() else continue
+      expect packed.accepts(start) == listed.has(start)
+      for piece in Piece.all {
+        expect packed.accepts(start + piece.text) == listed.has(start + piece.text)
+      }
+    }
+  }
+}
+
+test "every set in a packed file saves bytes, and so do all together" (language: Language) {
+  texts = language.words()
+  words = texts.map(word => word[..])
+  file = pack(words)
+  packed = dictionary.open(file)
+  var stems = List<(List<u8>, Size)>()
+  packed.each_stem(entry => stems.push((copy entry.stem, entry.set)))
+  contents = Layout {
+    sets: packed.sets,
+    entries: stems.map(pair => Entry { stem: pair.0, set: pair.1 }),
+  }
+
+  for set in 1..packed.sets.size { expect measured_saving(contents, set) > 0 }
+  expect file.size <= dictionary.encode(layout.plain(words)).size
+}
+
+test "a missing form isn't invented by analogy" {
+  file = pack([
+    "jump", "jumped", "jumping", "jumps", "sing", "singing", "sings", "talk", "talked", "talking",
+    "talks",
+  ])
+  packed = dictionary.open(file)
+  expect packed.sets.size == 2
+  expect packed.accepts("sings") and not packed.accepts("singed")
+}
+
 test "the final check notices a missing word, an extra word and a wrong word" {
   file = pack(["a", "b"])
   expect holds_exactly(file, ["a", "b"])

@@ -16,6 +16,26 @@ pub table Piece | text: Str {
 
 pub fn spell(pieces: [Piece]) -> Text { pieces.map(piece => piece.text).join("") }
 
+pub type Choice = Int where 0 <= it <= 3
+
+// Gives each stem the endings of one of a few paradigms, and adds some stray words.
+pub data Language {
+  paradigms: [List<List<Piece>>; 4],
+  stems: List<(List<Piece>, Choice)>,
+  strays: List<List<Piece>>,
+}
+
+pub fn Language.words(self) -> List<Text> {
+  var words = Set.of(@strays.map(pieces => spell(pieces.first_items(5))))
+  for (stem, choice) in @stems.first_items(30) {
+    for ending in @paradigms[choice].first_items(6) {
+      words.add(spell(stem.first_items(3)) + spell(ending.first_items(2)))
+    }
+  }
+
+  words.keys().filter(word => word != "").sorted()
+}
+
 pub fn words_of(contents: Layout) -> List<Text> {
   contents.entries
     .flat_map(
