@@ -4,6 +4,7 @@ import cli
 import io
 import system
 import ./dictionary { Dictionary }
+import ./overview
 import ./packing
 import ./word_list
 
@@ -11,6 +12,7 @@ import ./word_list
 type Command =
   | pack(list: cli.FileOrDash, Pack)  // pack a list that has one word on each line
   | words(dictionary: cli.File)       // print every word that a dictionary accepts
+  | endings(dictionary: cli.File)     // print the sets of endings that a dictionary has learned
 
 data Pack {
   out: cli.File,  // where to save the dictionary
@@ -63,10 +65,16 @@ fn print_words(packed: Dictionary) -> u8 {
   success
 }
 
+fn print_endings(packed: Dictionary) -> u8 {
+  io.write_stdout(overview.describe_sets(packed))
+  success
+}
+
 fn run(command: Command) -> u8 {
   match command {
     :pack(list, options) => pack(list, options.out)
     :words(file) => with_dictionary(file, print_words)
+    :endings(file) => with_dictionary(file, print_endings)
   }
 }
 

@@ -41,6 +41,13 @@ test "a packed list gives back its words" with scenarios {
   })
 }
 
+test "endings shows what was learned" with scenarios {
+  with_tool(() => {
+    expect run_command("endings dict")
+      == CommandResult { stdout: "1: - -ed -ing -s (3 stems: jump, talk, walk)\n" }
+  })
+}
+
 test "a pack that's refused changes nothing" with scenarios {
   with_tool(() => {
     before = read_file_bytes("dict")
