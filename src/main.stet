@@ -4,6 +4,7 @@ import cli
 import io
 import system
 import ./dictionary { Dictionary }
+import ./document
 import ./overview
 import ./packing
 import ./word_list
@@ -11,8 +12,10 @@ import ./word_list
 // A spelling checker that packs a word list as stems and shared sets of endings.
 type Command =
   | pack(list: cli.FileOrDash, Pack)  // pack a list that has one word on each line
-  | words(dictionary: cli.File)       // print every word that a dictionary accepts
-  | endings(dictionary: cli.File)     // print the sets of endings that a dictionary has learned
+  // report the unknown words in some files, or in standard input
+  | check(dictionary: cli.File, files: List<cli.FileOrDash>)
+  | words(dictionary: cli.File)    // print every word that a dictionary accepts
+  | endings(dictionary: cli.File)  // print the sets of endings that a dictionary has learned
 
 data Pack {
   out: cli.File,  // where to save the dictionary
@@ -23,6 +26,7 @@ Pack is cli.Cli { out as "-o --out DICTIONARY" }
 
 // The exit codes.
 const success: u8 = 0
+const found_unknown: u8 = 1
 const trouble: u8 = 2
 
 // Something is wrong with a file that the user named.
@@ -53,6 +57,36 @@ fn with_dictionary<E>(file: cli.File, use: fn(Dictionary) -> u8 fails E) -> u8 {
   use(opened)
 }
 
+// Checks standard input if the file is none.
+fn check_file(packed: Dictionary, file: Path?, name: Str) -> u8 {
+  var exit_code = success, line_number = 0
+  io.with_stdout(add => io.reader_or_stdin(file).each_line(bytes => {
+    line_number += 1
+    line = bytes.utf8() else fail BadFile { name, problem: "line {line_number} isn't UTF-8" }
+    document.each_unknown(
+      line,
+      word => packed.accepts(word),
+      (word, column) => {
+        exit_code = found_unknown
+        add("{name}:{line_number}:{column}: {word}\n")
+      },
+    )
+  }))
+
+  exit_code
+}
+
+// A file that can't be read doesn't keep the others from being checked.
+fn check(packed: Dictionary, files: [cli.FileOrDash]) -> u8 {
+  if files.is_empty() { return check_file(packed, none, "-") }
+  var exit_code = success
+  for file in files {
+    exit_code = max(exit_code, reporting(() => check_file(packed, file.path(), file.text())))
+  }
+
+  exit_code
+}
+
 fn print_words(packed: Dictionary) -> u8 {
   io.with_stdout(add => packed.each_stem(entry => {
     for ending in packed.sets[entry.set] {
@@ -73,21 +107,25 @@ fn print_endings(packed: Dictionary) -> u8 {
 fn run(command: Command) -> u8 {
   match command {
     :pack(list, options) => pack(list, options.out)
+    :check(file, documents) => with_dictionary(file, packed => check(packed, documents))
     :words(file) => with_dictionary(file, print_words)
     :endings(file) => with_dictionary(file, print_endings)
   }
 }
 
-fn report(message: Str) -> u8 {
-  io.report(trouble, "stemspell: {system.unquoted_line(message)}")
+// Returns the work's exit code, or else says why it failed.
+fn reporting(work: fn() -> u8 fails BadFile | io.Error) -> u8 {
+  work() catch e {
+    message = match e {
+      BadFile(bad) => "{bad.name}: {bad.problem}"
+      io.Error(failure) => "{failure.unquoted()}"
+    }
+
+    io.report(trouble, "stemspell: {system.unquoted_line(message)}")
+  }
 }
 
 fn main() -> u8 {
   command = cli.read<Command>("stemspell") catch e { return cli.report(e) }
-  run(command) catch e {
-    match e {
-      BadFile(bad) => report("{bad.name}: {bad.problem}")
-      io.Error(failure) => report("{failure.unquoted()}")
-    }
-  }
+  reporting(() => run(command))
 }

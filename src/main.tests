@@ -48,6 +48,27 @@ test "endings shows what was learned" with scenarios {
   })
 }
 
+test "check prints each unknown word's position, and exits with 1" with scenarios {
+  with_tool(() => {
+    expect run_command("check dict", input: "go, walk!\n") == CommandResult {}
+    expect run_command("check dict", input: "\u{feff}run\r\n\r\nwalk éé swim")
+      == CommandResult { exit_code: 1, stdout: "-:1:1: run\n-:3:6: éé\n-:3:9: swim\n" }
+    expect run_command("check dict other - list", input: "\nb")
+      == CommandResult { exit_code: 1, stdout: "other:1:1: a\n-:2:1: b\n" }
+  })
+}
+
+test "check goes on after a file that it can't read, and exits with 2" with scenarios {
+  with_tool(() => {
+    write_file("latin1", ['b', '\n', 0xe9, '\n'])
+    expect run_command("check dict missing latin1 other") == CommandResult {
+      exit_code: 2,
+      stdout: "latin1:1:1: b\nother:1:1: a\n",
+      stderr: "stemspell: missing: no such file or folder\nstemspell: latin1: line 2 isn't UTF-8\n",
+    }
+  })
+}
+
 test "a pack that's refused changes nothing" with scenarios {
   with_tool(() => {
     before = read_file_bytes("dict")

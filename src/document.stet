@@ -1,0 +1,121 @@
+// Finds the unknown words in a line of a document.
+//
+// A word is a run of letters and digits, which may have accents and apostrophes inside it. A list
+// may also have entries such as "e-mail", "etc." or "C++", so before a word is reported, the whole
+// run of text between blanks that it's in gets a chance.
+
+import unicode
+import ./utf8
+
+// How many punctuation marks may count as part of a listed word, at each end.
+const max_outer_marks = 2
+
+// An accent belongs to the character before it, and a joiner counts only inside a word.
+type Kind = letter | digit | accent | joiner | blank | other
+
+fn kind_of(c: Char) -> Kind {
+  if c is '\'' | '’' | '\u{200c}' | '\u{200d}' { return :joiner }
+  if c is '\t'..='\r' | '–' | '—' { return :blank }
+  match unicode.category(c) {
+    :uppercase_letter | :lowercase_letter | :titlecase_letter | :modifier_letter | :other_letter =>
+      :letter
+    :decimal_number => :digit
+    :nonspacing_mark | :spacing_mark | :enclosing_mark => :accent
+    :space_separator | :line_separator | :paragraph_separator => :blank
+    else => :other
+  }
+}
+
+const ascii_kinds: List<Kind> = List.filled_by(128, code => kind_of(Char(u8(code))))
+
+// Returns the kind of the character at a byte offset, and the offset of the next one.
+inline fn char_at(line: Str, at: Size) -> (Kind, Size) {
+  byte = line[at]
+  if byte < 128 { return (ascii_kinds[byte], at + 1) }
+  (c, size) = line.bytes.decode_char(at) else panic("offsets move by whole characters")
+  (kind_of(c), at + size)
+}
+
+// Byte offsets in a line.
+data Span { start: Size, end: Size }
+
+// Returns the first word or number at or after `from`, and whether it has a letter.
+inline fn next_word(line: Str, from: Size) -> (Span, Bool)? {
+  var start = from
+  loop {
+    if start == line.size { return none }
+    (kind, next) = char_at(line, start)
+    if kind is :letter | :digit { break }
+    start = next
+  }
+
+  var end = start, has_letter = false
+  while end < line.size {
+    (kind, next) = char_at(line, end)
+    match kind {
+      :letter => has_letter = true
+      :digit | :accent => {}
+      :joiner if next < line.size and char_at(line, next).0 is :letter | :digit => {}
+      :joiner | :blank | :other => break
+    }
+
+    end = next
+  }
+
+  (Span { start, end }, has_letter)
+}
+
+// Returns the run of text between blanks that a word is in.
+fn run_around(line: Str, word: Span) -> Span {
+  before = unicode.split_suffix_where(line[..word.start], c => kind_of(c) != :blank).0
+  after = unicode.split_prefix_where(line[word.end..], c => kind_of(c) != :blank).1
+  Span { start: before.size, end: line.size - after.size }
+}
+
+// Returns true if a run is known from its first word to its last, with or without the nearest of
+// the punctuation marks around them.
+fn is_known_run(run: Str, is_known: fn(Str) -> Bool) -> Bool {
+  (first, _) = next_word(run, 0) else panic("a run has a word")
+  var end = first.end
+  while next_word(run, end) is some((word, _)) { end = word.end }
+
+  var start = first.start
+  for _ in 0..=max_outer_marks {
+    var last = end
+    for _ in 0..=max_outer_marks {
+      if is_known(run[start..last]) { return true }
+      if last == run.size { break }
+      last = char_at(run, last).1
+    }
+
+    if start == 0 { break }
+    start = utf8.char_start(run, start - 1)
+  }
+
+  false
+}
+
+// Calls `report` with each unknown word and its column, which counts characters from 1.
+pub fn each_unknown<E>(line: Str, is_known: fn(Str) -> Bool, report: fn(Str, Int) fails E) fails E {
+  var at: Size = 0
+  var unknown_run_end = 0, counted = 0, column = 1
+  while next_word(line, at) is some((span, has_letter)) {
+    at = span.end
+    word = line[span.start..span.end]
+    if not has_letter or is_known(word) { continue }
+
+    if span.start >= unknown_run_end {
+      run = run_around(line, span)
+      if run != span and is_known_run(line[run.start..run.end], is_known) {
+        at = run.end
+        continue
+      }
+
+      unknown_run_end = run.end
+    }
+
+    column += line[counted..span.start].char_count()
+    counted = span.start
+    report(word, column)
+  }
+}
