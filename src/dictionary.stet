@@ -49,6 +49,8 @@ pub fn set_size(endings: Endings) -> Size {
 // The stems stay packed in the file's bytes, which a Dictionary borrows.
 pub type Dictionary {
   pub readonly sets: List<Endings>,
+  pub readonly alphabet: List<Char>,  // The characters of all the stems and endings.
+  pub readonly longest_word: Int,     // No word has more bytes than this.
   stems: stem_table.Table,
   longest_ending: Size,
 }
@@ -56,22 +58,34 @@ pub type Dictionary {
 pub fn open(file: [u8]) -> Dictionary fails Unreadable {
   var reader = cursor.new(checked_body(file))
   sets = read_sets(edit reader) catch cursor.Error(_) { fail Unreadable.damaged }
+
+  var alphabet = Set<Char>()
+  var longest_ending: Size = 0
+  for endings in sets {
+    for ending in endings {
+      add_chars(ending, edit alphabet)
+      longest_ending = max(longest_ending, ending.size)
+    }
+  }
+
+  var longest_stem: Size = 0
   stems = stem_table.open(reader.rest, (entry, kept) => {
     if entry.set >= sets.size { fail Unreadable.damaged }
 
-    // The characters that end within the kept bytes were checked with an earlier stem.
-    unchecked = entry.stem[utf8.char_start(entry.stem, max(kept - 1, 0))..]
-    if unchecked.utf8() is none { fail Unreadable.damaged }
+    // The characters before the last kept one have been seen in an earlier stem.
+    add_chars(entry.stem[utf8.char_start(entry.stem, max(kept - 1, 0))..], edit alphabet)
+    longest_stem = max(longest_stem, entry.stem.size)
   }) catch stem_table.Malformed(_) {
     fail Unreadable.damaged
   }
 
-  var longest_ending: Size = 0
-  for endings in sets {
-    for ending in endings { longest_ending = max(longest_ending, ending.size) }
-  }
+  longest_word = longest_stem + longest_ending
+  Dictionary { sets, alphabet: alphabet.keys(), longest_word, stems, longest_ending }
+}
 
-  Dictionary { sets, stems, longest_ending }
+fn add_chars(bytes: [u8], edit alphabet: Set<Char>) {
+  text = bytes.utf8() else fail Unreadable.damaged
+  for c in text.chars { alphabet.add(c) }
 }
 
 // Returns what's between the version and the checksum.
@@ -90,7 +104,6 @@ fn read_sets(edit reader: cursor.Cursor) -> List<Endings> {
     var endings = List<[u8]>()
     for _ in 0..reader.varint_size() {
       ending = reader.length_prefixed()
-      if ending.utf8() is none { fail Unreadable.damaged }
       if endings.last() is some(previous) and not previous.less(ending) { fail Unreadable.damaged }
       endings.push(ending)
     }

@@ -3,6 +3,7 @@
 import cli
 import io
 import system
+import ./corrections
 import ./dictionary { Dictionary }
 import ./document
 import ./overview
@@ -13,7 +14,7 @@ import ./word_list
 type Command =
   | pack(list: cli.FileOrDash, Pack)  // pack a list that has one word on each line
   // report the unknown words in some files, or in standard input
-  | check(dictionary: cli.File, files: List<cli.FileOrDash>)
+  | check(dictionary: cli.File, files: List<cli.FileOrDash>, Check)
   | words(dictionary: cli.File)    // print every word that a dictionary accepts
   | endings(dictionary: cli.File)  // print the sets of endings that a dictionary has learned
 
@@ -21,7 +22,12 @@ data Pack {
   out: cli.File,  // where to save the dictionary
 }
 
+data Check {
+  suggestions: Size = 5,  // offer at most N corrections for a word
+}
+
 Command is cli.Cli
+Check is cli.Cli { suggestions as "-n --suggestions N" }
 Pack is cli.Cli { out as "-o --out DICTIONARY" }
 
 // The exit codes.
@@ -58,7 +64,7 @@ fn with_dictionary<E>(file: cli.File, use: fn(Dictionary) -> u8 fails E) -> u8 {
 }
 
 // Checks standard input if the file is none.
-fn check_file(packed: Dictionary, file: Path?, name: Str) -> u8 {
+fn check_file(packed: Dictionary, options: Check, file: Path?, name: Str) -> u8 {
   var exit_code = success, line_number = 0
   io.with_stdout(add => io.reader_or_stdin(file).each_line(bytes => {
     line_number += 1
@@ -68,7 +74,9 @@ fn check_file(packed: Dictionary, file: Path?, name: Str) -> u8 {
       word => packed.accepts(word),
       (word, column) => {
         exit_code = found_unknown
-        add("{name}:{line_number}:{column}: {word}\n")
+        offered = corrections.suggest(packed, word, options.suggestions)
+        advice = if offered.is_empty() { "" } else { " -> {offered.join(", ")}" }
+        add("{name}:{line_number}:{column}: {word}{advice}\n")
       },
     )
   }))
@@ -77,11 +85,12 @@ fn check_file(packed: Dictionary, file: Path?, name: Str) -> u8 {
 }
 
 // A file that can't be read doesn't keep the others from being checked.
-fn check(packed: Dictionary, files: [cli.FileOrDash]) -> u8 {
-  if files.is_empty() { return check_file(packed, none, "-") }
+fn check(packed: Dictionary, options: Check, files: [cli.FileOrDash]) -> u8 {
+  if files.is_empty() { return check_file(packed, options, none, "-") }
   var exit_code = success
   for file in files {
-    exit_code = max(exit_code, reporting(() => check_file(packed, file.path(), file.text())))
+    exit_code =
+      max(exit_code, reporting(() => check_file(packed, options, file.path(), file.text())))
   }
 
   exit_code
@@ -107,7 +116,8 @@ fn print_endings(packed: Dictionary) -> u8 {
 fn run(command: Command) -> u8 {
   match command {
     :pack(list, options) => pack(list, options.out)
-    :check(file, documents) => with_dictionary(file, packed => check(packed, documents))
+    :check(file, documents, options) =>
+      with_dictionary(file, packed => check(packed, options, documents))
     :words(file) => with_dictionary(file, print_words)
     :endings(file) => with_dictionary(file, print_endings)
   }

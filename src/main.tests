@@ -58,6 +58,16 @@ test "check prints each unknown word's position, and exits with 1" with scenario
   })
 }
 
+test "check offers a few corrections" with scenarios {
+  with_tool(() => {
+    expect run_command("check dict", input: "wlaked goed alks").stdout
+      == "-:1:1: wlaked -> walked\n-:1:8: goed -> goes\n-:1:13: alks -> talks, walks\n"
+    expect run_command("check dict -n 1", input: "alks").stdout == "-:1:1: alks -> talks\n"
+    expect run_command("check dict -n 0", input: "alks").stdout == "-:1:1: alks\n"
+    expect run_command("check dict -n -1").exit_code == 2
+  })
+}
+
 test "check goes on after a file that it can't read, and exits with 2" with scenarios {
   with_tool(() => {
     write_file("latin1", ['b', '\n', 0xe9, '\n'])
