@@ -7,24 +7,37 @@ import ./dictionary { Dictionary }
 // The likeliest kinds come first.
 type Slip = wrong_case | swapped | wrong_doubling | left_out | extra | wrong_letter
 
-data Correction { word: Text, slip: Slip }
+data Correction { word: Text, slip: Slip, changes_start: Bool }
 
-// Returns the likeliest accepted words that are one slip from `typed`.
-pub fn suggest(packed: Dictionary, typed: Str, limit: Size) -> List<Text> {
+// Returns the likeliest accepted words that are one slip from any reading of what was typed.
+pub fn suggest(packed: Dictionary, readings: [Text], limit: Size) -> List<Text> {
   claim every word in result { packed.accepts(word) }
   claim result.size <= limit
 
-  // Undoing a slip takes away at most one character, of up to four bytes.
-  if limit == 0 or typed.size - 4 > packed.longest_word { return [] }
+  if limit == 0 { return [] }
   var found = List<Correction>()
-  each_candidate(typed, packed.alphabet, (word, slip) => {
-    if packed.accepts(word) { found.push(Correction { word, slip }) }
-  })
+  for typed in readings {
+    // Undoing a slip takes away at most one character, of up to four bytes.
+    if typed.size - 4 > packed.longest_word { continue }
+    each_candidate(typed, packed.alphabet, (word, slip) => {
+      if packed.accepts(word) {
+        found.push(Correction {
+          word,
+          slip,
+          changes_start: word.chars.first() != typed.chars.first(),
+        })
+      }
+    })
+  }
 
   // People seldom get the first letter wrong.
-  first = typed.chars.first()
-  found.sort_by(each => (Int(each.slip), each.word.chars.first() != first, each.word[..]))
-  found.first_items(limit).map(correction => correction.word)
+  found.sort_by(each => (Int(each.slip), each.changes_start, each.word[..]))
+  var best = List<Text>()
+  for correction in found {
+    if best.size < limit and not best.has(correction.word) { best.push(correction.word) }
+  }
+
+  best
 }
 
 // Calls `visit` once with each text that's one slip from `typed`, and needs no new character

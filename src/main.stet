@@ -2,10 +2,10 @@
 
 import cli
 import io
+import printf
 import system
-import ./corrections
+import ./checker { Checker }
 import ./dictionary { Dictionary }
-import ./document
 import ./overview
 import ./packing
 import ./word_list
@@ -14,7 +14,7 @@ import ./word_list
 type Command =
   | pack(list: cli.FileOrDash, Pack)  // pack a list that has one word on each line
   // report the unknown words in some files, or in standard input
-  | check(dictionary: cli.File, files: List<cli.FileOrDash>, Check)
+  | check(dictionary: cli.File, files: List<cli.FileOrDash>, checker.Options)
   | words(dictionary: cli.File)    // print every word that a dictionary accepts
   | endings(dictionary: cli.File)  // print the sets of endings that a dictionary has learned
 
@@ -22,12 +22,7 @@ data Pack {
   out: cli.File,  // where to save the dictionary
 }
 
-data Check {
-  suggestions: Size = 5,  // offer at most N corrections for a word
-}
-
 Command is cli.Cli
-Check is cli.Cli { suggestions as "-n --suggestions N" }
 Pack is cli.Cli { out as "-o --out DICTIONARY" }
 
 // The exit codes.
@@ -64,33 +59,29 @@ fn with_dictionary<E>(file: cli.File, use: fn(Dictionary) -> u8 fails E) -> u8 {
 }
 
 // Checks standard input if the file is none.
-fn check_file(packed: Dictionary, options: Check, file: Path?, name: Str) -> u8 {
+fn check_file(speller: Checker, file: Path?, name: Str) -> u8 {
   var exit_code = success, line_number = 0
   io.with_stdout(add => io.reader_or_stdin(file).each_line(bytes => {
     line_number += 1
     line = bytes.utf8() else fail BadFile { name, problem: "line {line_number} isn't UTF-8" }
-    document.each_unknown(
-      line,
-      word => packed.accepts(word),
-      (word, column) => {
-        exit_code = found_unknown
-        offered = corrections.suggest(packed, word, options.suggestions)
-        advice = if offered.is_empty() { "" } else { " -> {offered.join(", ")}" }
-        add("{name}:{line_number}:{column}: {word}{advice}\n")
-      },
-    )
+    speller.check_line(line, (word, column, offered) => {
+      exit_code = found_unknown
+      advice = if offered.is_empty() { "" } else { " -> {offered.join(", ")}" }
+      add(printf.replace_control_chars("{name}:{line_number}:{column}: {word}{advice}"))
+      add("\n")
+    })
   }))
 
   exit_code
 }
 
 // A file that can't be read doesn't keep the others from being checked.
-fn check(packed: Dictionary, options: Check, files: [cli.FileOrDash]) -> u8 {
-  if files.is_empty() { return check_file(packed, options, none, "-") }
+fn check(packed: Dictionary, options: checker.Options, files: [cli.FileOrDash]) -> u8 {
+  speller = Checker(packed, options)
+  if files.is_empty() { return check_file(speller, none, "-") }
   var exit_code = success
   for file in files {
-    exit_code =
-      max(exit_code, reporting(() => check_file(packed, options, file.path(), file.text())))
+    exit_code = max(exit_code, reporting(() => check_file(speller, file.path(), file.text())))
   }
 
   exit_code

@@ -68,6 +68,25 @@ test "check offers a few corrections" with scenarios {
   })
 }
 
+test "capitals are only allowed with --prose, and corrections are spelled as listed"
+    with scenarios {
+  with_tool(() => {
+    text = "Walk, JUMP, tALK. Wnet Alk"
+    expect run_command("check dict", input: text).stdout
+      == "-:1:1: Walk -> walk, talk\n-:1:7: JUMP\n-:1:13: tALK\n-:1:19: Wnet\n-:1:24: Alk\n"
+    expect run_command("check dict --prose", input: text).stdout
+      == "-:1:13: tALK\n-:1:19: Wnet -> went\n-:1:24: Alk -> talk, walk\n"
+  })
+}
+
+test "--lines asks about whole lines, and prints no control characters" with scenarios {
+  with_tool(() => {
+    expect run_command("check dict list --lines") == CommandResult {}
+    expect run_command("check dict --lines", input: "go go\n\n  walk.\n42\u{1b}\n go \n").stdout
+      == "-:1:1: go go\n-:3:3: walk. -> walk, walks\n-:4:1: 42\u{fffd}\n"
+  })
+}
+
 test "check goes on after a file that it can't read, and exits with 2" with scenarios {
   with_tool(() => {
     write_file("latin1", ['b', '\n', 0xe9, '\n'])

@@ -1,0 +1,29 @@
+// How a word in running text may differ from its entry in a list, without being misspelled.
+
+import unicode
+
+// Returns the word itself, and the entries that it could stand for if its capitals come from
+// starting a sentence or from a heading, or if its apostrophes were curled.
+pub fn readings(word: Str) -> List<Text> {
+  var found: List<Text> = [word]
+  if word.contains("’") { found.push(word.replace("’", "'")) }
+  for spelling in copy found {
+    first = spelling.chars.first() else continue
+    rest = spelling[first.utf8_size()..]
+    if unicode.lower_char(first) == first { continue }
+    found.push_unique("{unicode.lower_char(first)}{rest}")
+    if not rest.chars.any(unicode.is_lower) {
+      found.push_unique(unicode.lower(spelling))
+      found.push_unique("{first}{unicode.lower(rest)}")
+    }
+  }
+
+  found
+}
+
+expect readings("walk") == ["walk"]
+expect readings("wALK") == ["wALK"]
+expect readings("WaLK") == ["WaLK", "waLK"]
+expect readings("Été") == ["Été", "été"]
+expect readings("It’s") == ["It’s", "It's", "it’s", "it's"]
+expect readings("PARIS") == ["PARIS", "pARIS", "paris", "Paris"]
