@@ -10,6 +10,7 @@
 import crc
 import cursor
 import leb128
+import ./ending_index { EndingIndex }
 import ./layout { Endings, Layout }
 import ./stem_table
 import ./utf8
@@ -52,7 +53,7 @@ pub type Dictionary {
   pub readonly alphabet: List<Char>,  // The characters of all the stems and endings.
   pub readonly longest_word: Int,     // No word has more bytes than this.
   stems: stem_table.Table,
-  longest_ending: Size,
+  endings: EndingIndex,
 }
 
 pub fn open(file: [u8]) -> Dictionary fails Unreadable {
@@ -60,12 +61,8 @@ pub fn open(file: [u8]) -> Dictionary fails Unreadable {
   sets = read_sets(edit reader) catch cursor.Error(_) { fail Unreadable.damaged }
 
   var alphabet = Set<Char>()
-  var longest_ending: Size = 0
-  for endings in sets {
-    for ending in endings {
-      add_chars(ending, edit alphabet)
-      longest_ending = max(longest_ending, ending.size)
-    }
+  for set in sets {
+    for ending in set { add_chars(ending, edit alphabet) }
   }
 
   var longest_stem: Size = 0
@@ -79,8 +76,9 @@ pub fn open(file: [u8]) -> Dictionary fails Unreadable {
     fail Unreadable.damaged
   }
 
-  longest_word = longest_stem + longest_ending
-  Dictionary { sets, alphabet: alphabet.keys(), longest_word, stems, longest_ending }
+  endings = EndingIndex(sets)
+  longest_word = longest_stem + endings.longest
+  Dictionary { sets, alphabet: alphabet.keys(), longest_word, stems, endings }
 }
 
 fn add_chars(bytes: [u8], edit alphabet: Set<Char>) {
@@ -116,13 +114,9 @@ fn read_sets(edit reader: cursor.Cursor) -> List<Endings> {
 
 // Returns true if the word is some stem followed by an ending from that stem's own set.
 pub fn Dictionary.accepts(self, word: [u8]) -> Bool {
-  for split in reverse max(word.size - @longest_ending, 1)..=word.size {
-    if @stems.find(word[..split]) is some(set) and has_ending(@sets[set], word[split..]) {
-      return true
-    }
-  }
-
-  false
+  @endings.any_split(word, split => {
+    @stems.find(word[..split]) is some(set) and has_ending(@sets[set], word[split..])
+  })
 }
 
 fn has_ending(endings: Endings, ending: [u8]) -> Bool {

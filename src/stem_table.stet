@@ -12,12 +12,17 @@
 // starting points that a search needs are collected when the table is opened.
 
 import leb128
+import ./filter { Filter }
+import ./hash
 
 // The value of a half byte whose count goes on in a varint.
 const long_count = 15
 
 // A search scans about this many bytes of the table.
 const bookmark_spacing = 32
+
+// About the least that an entry takes on average, which is enough to size the filter.
+const typical_entry_size = 4
 
 pub data Entry { stem: [u8], set: Size }
 
@@ -89,12 +94,20 @@ fn scan<E>(bytes: [u8], visit: fn(Entry, Size, Size) fails E) fails E | Malforme
 // An entry whose whole stem is kept in memory, so that a search can start from it.
 data Bookmark { stem: List<u8>, set: Size, next: Size }
 
-pub type Table { bytes: [u8], bookmarks: List<Bookmark> }
+pub type Table {
+  bytes: [u8],
+  bookmarks: List<Bookmark>,
+  heads: List<u64>,  // Each bookmark's `head_of`, side by side for the cache's sake.
+  filter: Filter,    // Spares most of the searches that would find nothing.
+}
+
+// Returns a stem's first eight bytes as a number, which never sorts against the stems' order.
+inline fn head_of(stem: [u8]) -> u64 { stem.load_le64_padded().swap_bytes() }
 
 // Checks the table, and calls `visit` with each entry and the number of bytes that its stem shares
 // with the one before.
 pub fn open<E>(bytes: [u8], visit: fn(Entry, Size) fails E) -> Table fails E | Malformed {
-  var bookmarks = List<Bookmark>()
+  var bookmarks = List<Bookmark>(), filter = Filter(bytes.size / typical_entry_size)
   scan(bytes, (entry, kept, next) => {
     // Long stems get fewer bookmarks, so that their copies never outgrow the table.
     spacing = max(bookmark_spacing, entry.stem.size)
@@ -103,10 +116,11 @@ pub fn open<E>(bytes: [u8], visit: fn(Entry, Size) fails E) -> Table fails E | M
       bookmarks.push(Bookmark { stem: copy entry.stem, set: entry.set, next })
     }
 
+    filter.add(hash.of(entry.stem))
     visit(entry, kept)
   })
 
-  Table { bytes, bookmarks }
+  Table { bytes, heads: bookmarks.map(bookmark => head_of(bookmark.stem)), bookmarks, filter }
 }
 
 pub fn Table.each_entry<E>(self, visit: fn(Entry) fails E) fails E {
@@ -116,9 +130,26 @@ pub fn Table.each_entry<E>(self, visit: fn(Entry) fails E) fails E {
 }
 
 // Returns the number of the stem's set, or none if the table doesn't have the stem.
-pub fn Table.find(self, stem: [u8]) -> Size? {
-  after = @bookmarks.partition_point(bookmark => not stem.less(bookmark.stem))
-  start = try @bookmarks.get(after - 1)
+pub inline fn Table.find(self, stem: [u8]) -> Size? {
+  if @filter.may_have(hash.of(stem)) { @search(stem) } else { none }
+}
+
+// Returns the last bookmark that isn't after the stem.
+fn Table.bookmark_for(self, stem: [u8]) -> read Bookmark? {
+  from self
+
+  head = head_of(stem)
+  var after = @heads.partition_point(other => other <= head)
+  if @heads.get(after - 1) == head {
+    tied = @heads[..after].partition_point(other => other < head)
+    after = tied + @bookmarks[tied..after].partition_point(bookmark => not stem.less(bookmark.stem))
+  }
+
+  @bookmarks.get(after - 1)
+}
+
+fn Table.search(self, stem: [u8]) -> Size? {
+  start = try @bookmark_for(stem)
 
   // The stems on the way are never rebuilt. It's enough to know how long the current one is, and
   // how many of its bytes match.

@@ -57,19 +57,24 @@ test "a search finds just the stems that were written" (stems: List<(List<Piece>
     for size in 0..=pieces.size {
       start = spell(pieces[..size])
       expect table.find(start) == sets.get(start)
+
+      // The filter would hide most of the searches that miss.
       for piece in Piece.all {
-        expect table.find(start + piece.text) == sets.get(start + piece.text)
+        expect table.search(start + piece.text) == sets.get(start + piece.text)
       }
     }
   }
 }
 
 test "a search works across many bookmarks" {
-  stems = List.filled_by(2000, n => "{n * 3}").sorted()
+  start = each("", "sixsix", "more than eight bytes")
+  stems = List.filled_by(2000, n => "{start}{n * 3}").sorted()
   bytes = written(stems.map(stem => Entry { stem, set: stem.size }))
   table = opened(bytes)
   for n in 0..6000 {
-    expect table.find("{n}") == if n % 3 == 0 { some("{n}".size) } else { none }
+    stem = "{start}{n}"
+    expected = if n % 3 == 0 { some(stem.size) } else { none }
+    expect table.find(stem) == expected and table.search(stem) == expected
   }
 }
 
