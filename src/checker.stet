@@ -16,37 +16,51 @@ pub Options is cli.Cli {
   prose as "-p --prose", lines as "-l --lines", suggestions as "-n --suggestions N"
 }
 
-pub type Checker { packed: read Dictionary, options: Options }
+// Documents repeat their unknown words, so corrections are remembered, up to this many words'
+// worth.
+const max_remembered = 1 << 16
+
+pub type Checker { packed: read Dictionary, options: Options, remembered: Map<Text, List<Text>> }
+  claim every _, offered in @remembered {
+    every word in offered { @packed.accepts(word) }
+  }
 
 pub fn Checker.new(packed: read Dictionary, options: Options) -> Checker {
-  Checker { packed, options }
+  Checker { packed, options, remembered: Map() }
 }
 
 // Calls `report` with each unknown word, its column and its corrections.
-pub fn Checker.check_line<E>(self, line: Str, report: fn(Str, Int, [Text]) fails E) fails E {
-  if @options.lines {
+pub fn Checker.check_line<E>(edit self, line: Str, report: fn(Str, Int, [Text]) fails E) fails E {
+  (packed, options) = (@packed, @options)
+  if options.lines {
     word = line.trim()
     column = line.size - line.trim_start().size + 1
-    if not word.is_empty() and not @knows(word) { report(word, column, @corrections(word)) }
+    if not word.is_empty() and not knows(packed, options, word) {
+      report(word, column, @corrections(word))
+    }
   } else {
     document.each_unknown(
       line,
-      word => @knows(word),
-      (word, column) => report(word, column, @corrections(word)),
+      word => knows(packed, options, word),
+      (word, column) => { report(word, column, @corrections(word)) },
     )
   }
 }
 
-fn Checker.knows(self, word: Str) -> Bool {
-  claim if not @options.prose { result == @packed.accepts(word) }
+fn knows(packed: Dictionary, options: Options, word: Str) -> Bool {
+  claim if not options.prose { result == packed.accepts(word) }
 
-  @packed.accepts(word)
-    or (@options.prose and prose.readings(word).any(entry => @packed.accepts(entry)))
+  packed.accepts(word)
+    or (options.prose and prose.readings(word).any(entry => packed.accepts(entry)))
 }
 
-fn Checker.corrections(self, word: Str) -> List<Text> {
+fn Checker.corrections(edit self, word: Str) -> List<Text> {
   claim every correction in result { @packed.accepts(correction) }
 
+  if @remembered.get(word) is some(offered) { return offered }
   readings: List<Text> = if @options.prose { prose.readings(word) } else { [word] }
-  corrections.suggest(@packed, readings, @options.suggestions)
+  offered = corrections.suggest(@packed, readings, @options.suggestions)
+  if @remembered.size == max_remembered { @remembered.clear() }
+  @remembered[word] = offered
+  offered
 }

@@ -59,7 +59,7 @@ fn with_dictionary<E>(file: cli.File, use: fn(Dictionary) -> u8 fails E) -> u8 {
 }
 
 // Checks standard input if the file is none.
-fn check_file(speller: Checker, file: Path?, name: Str) -> u8 {
+fn check_file(edit speller: Checker, file: Path?, name: Str) -> u8 {
   var exit_code = success, line_number = 0
   io.with_stdout(add => io.reader_or_stdin(file).each_line(bytes => {
     line_number += 1
@@ -77,11 +77,11 @@ fn check_file(speller: Checker, file: Path?, name: Str) -> u8 {
 
 // A file that can't be read doesn't keep the others from being checked.
 fn check(packed: Dictionary, options: checker.Options, files: [cli.FileOrDash]) -> u8 {
-  speller = Checker(packed, options)
-  if files.is_empty() { return check_file(speller, none, "-") }
+  var speller = Checker(packed, options)
+  if files.is_empty() { return check_file(edit speller, none, "-") }
   var exit_code = success
   for file in files {
-    exit_code = max(exit_code, reporting(() => check_file(speller, file.path(), file.text())))
+    exit_code = max(exit_code, reporting(() => check_file(edit speller, file.path(), file.text())))
   }
 
   exit_code

@@ -68,6 +68,13 @@ test "check offers a few corrections" with scenarios {
   })
 }
 
+test "a repeated slip is reported each time, with the same corrections" with scenarios {
+  with_tool(() => {
+    expect run_command("check dict", input: "alks og\nog alks").stdout
+      == "-:1:1: alks -> talks, walks\n-:1:6: og -> go\n-:2:1: og -> go\n-:2:4: alks -> talks, walks\n"
+  })
+}
+
 test "capitals are only allowed with --prose, and corrections are spelled as listed"
     with scenarios {
   with_tool(() => {
