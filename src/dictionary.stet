@@ -57,6 +57,8 @@ pub type Dictionary {
 }
 
 pub fn open(file: [u8]) -> Dictionary fails Unreadable {
+  claim never panics
+
   var reader = cursor.new(checked_body(file))
   sets = read_sets(edit reader) catch cursor.Error(_) { fail Unreadable.damaged }
 
@@ -76,7 +78,7 @@ pub fn open(file: [u8]) -> Dictionary fails Unreadable {
     fail Unreadable.damaged
   }
 
-  endings = EndingIndex(sets)
+  endings = EndingIndex(sets, stored_size: reader.position())
   longest_word = longest_stem + endings.longest
   Dictionary { sets, alphabet: alphabet.keys(), longest_word, stems, endings }
 }
@@ -114,6 +116,14 @@ fn read_sets(edit reader: cursor.Cursor) -> List<Endings> {
 
 // Returns true if the word is some stem followed by an ending from that stem's own set.
 pub fn Dictionary.accepts(self, word: [u8]) -> Bool {
+  claim if result {
+    any split in 0..=word.size {
+      @stems.find(word[..split]) is some(set)
+        and @sets.get(set) is some(endings)
+        and endings.has(word[split..])
+    }
+  }
+
   @endings.any_split(word, split => {
     @stems.find(word[..split]) is some(set) and has_ending(@sets[set], word[split..])
   })

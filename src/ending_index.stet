@@ -8,13 +8,9 @@ import ./layout { Endings }
 // word can stop as soon as no ending ends like that.
 pub type EndingIndex { endings: Filter, tails: Filter, pub readonly longest: Size }
 
-pub fn EndingIndex.new(sets: [Endings]) -> EndingIndex {
-  var index = EndingIndex {
-    endings: Filter(sets.sum(set => set.size)),
-    tails: Filter(sets.sum(set => set.sum(ending => ending.size))),
-    longest: 0,
-  }
-
+// `stored_size` is the bytes that the sets take in the file. They have fewer tails than that.
+pub fn EndingIndex.new(sets: [Endings], stored_size: Size) -> EndingIndex {
+  var index = EndingIndex { endings: Filter(stored_size), tails: Filter(stored_size), longest: 0 }
   for set in sets {
     for ending in set {
       var key = u64(0)
