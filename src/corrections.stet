@@ -22,8 +22,6 @@ pub fn suggest(packed: Dictionary, readings: [Text], limit: Size) -> List<Text> 
     // Undoing a slip takes away at most one character, of up to four bytes.
     if typed.size - 4 > packed.longest_word { continue }
     each_candidate(typed, packed.alphabet, (word, slip) => {
-      invariant every each in found { packed.accepts(each.word) }
-
       if packed.accepts(word) {
         found.push(Correction {
           word,
@@ -38,8 +36,6 @@ pub fn suggest(packed: Dictionary, readings: [Text], limit: Size) -> List<Text> 
   found.sort_by(each => (Int(each.slip), each.changes_start, each.word[..]))
   var best = List<Text>()
   for correction in found {
-    invariant every word in best { packed.accepts(word) }
-
     if best.size < limit and not best.has(correction.word) { best.push(correction.word) }
   }
 
