@@ -1,0 +1,48 @@
+#!/bin/sh
+# Runs the built program, $PROGRAM, on about half a million words, and compares it with sort and comm.
+set -eu
+export LC_ALL=C
+
+# Each stem gets one of a few paradigms, now and then with a gap or a stray word. `regular` has every
+# ending on every stem, so most of it is forms that the list doesn't have.
+awk 'BEGIN {
+  srand(1)
+  syllables = split("ba ce di fo gu ha jé ki lo mu na pö ra si tu vy жи ло", syllable, " ")
+  paradigms = split(",s|,ed,ing,s|e,ed,es,ing|ies,y|,er,est,ly,ness|а,ам,ами,ах,е,ой,у,ы", paradigm, "|")
+  for (n = 0; n < 140000; n++) {
+    stem = ""
+    for (k = 3 + int(rand() * 3); k > 0; k--) stem = stem syllable[1 + int(rand() * syllables)]
+    own = 1 + int(rand() * paradigms)
+    for (p = 1; p <= paradigms; p++) {
+      endings = split(paradigm[p], ending, ",")
+      for (e = 1; e <= endings; e++) {
+        if (p == own && rand() > 0.02) print stem ending[e] > "list"
+        if (n % 4 == 0) print stem ending[e] > "regular"
+      }
+    }
+    if (rand() < 0.1) print stem syllable[1 + int(rand() * syllables)] "x" > "list"
+  }
+}'
+
+sort -u list > listed
+"$PROGRAM" pack list -o dict
+[ $(($(wc -c < dict) * 6)) -lt "$(wc -c < listed)" ] || { echo "the dictionary is too large"; exit 1; }
+
+# The dictionary holds the list, and accepts all of it.
+"$PROGRAM" words dict | sort | cmp - listed
+"$PROGRAM" check dict list
+
+# Just the forms that aren't listed are reported.
+code=0
+"$PROGRAM" check dict regular -n 0 > report || code=$?
+[ "$code" = 1 ]
+sort -u regular | comm -23 - listed > unlisted
+cut -d ' ' -f 2 report | sort -u | cmp - unlisted
+
+# There are corrections, and each of them is listed.
+code=0
+head -n 20000 unlisted | "$PROGRAM" check dict > report || code=$?
+[ "$code" = 1 ]
+sed -n 's/.* -> //p' report | tr -d ',' | tr ' ' '\n' | sort -u > offered
+[ -s offered ]
+[ -z "$(comm -23 offered listed)" ]
