@@ -2,14 +2,37 @@
 
 ## Open questions
 - **Should "The" pass when the list only has "the"?** The spec says that the dictionary accepts
-  exactly the words of the list, so it doesn't.
+  exactly the words of the list, so it passes only with `--prose`. Most people checking a document
+  will want that option, and it could be the default.
 - **What does a set of endings save bytes against?** We compare with the same file, where that one
-  set is removed and its words are stored whole.
+  set is removed and its words are stored whole. The sets are chosen greedily, so the file may not be
+  the smallest possible.
 
 ## Rules that must always hold
 1. Every word of my list is accepted.
 2. No other word is accepted, however regular it looks.
 3. A set of endings is kept only if the file would be larger without it.
-4. Every correction that I'm offered is an accepted word, one typing slip from what I wrote.
+4. Every correction that I'm offered is an accepted word, one typing slip from what I wrote (with
+   `--prose`, apart from capitals and curly apostrophes).
 5. Every unknown word in my document is reported, at the line and column where it starts.
 6. A damaged dictionary is refused, and a failed `pack` never costs me my list or my old dictionary.
+
+## Other rules
+- A list may be in any order. Blank lines, repeats, spaces around a word and a byte order mark are
+  ignored, and a line that isn't UTF-8 stops the `pack`.
+- Words are compared by their characters, with no normalization, so "é" isn't "e" and an accent.
+- A set has at least two endings and two stems. An ending is at most 32 bytes, and a word may be any
+  length.
+- In a document, a word is a run of letters and digits, which may have accents and apostrophes inside
+  it. One with no letter is skipped. The parts of "well-known" are checked separately.
+- A listed word with punctuation, such as "e-mail", "etc." or "C++", passes if it's the only word
+  between two blanks or long dashes, and has at most two marks at each end. One with a space in it can
+  only be matched with `--lines`.
+- Lines and columns count from 1, and a column counts Unicode characters. Standard input is named `-`.
+- A slip is one character that's left out, added or changed, or two neighbors that are swapped.
+- Corrections come in this order: wrong case, swapped, wrongly doubled or not doubled, left out,
+  added, changed. Within each, those that keep the first letter come first. They're spelled as in the
+  list, even with `--prose`.
+- A line of a document that isn't UTF-8 ends the check of that file. The other files are still
+  checked, and the exit code is 2.
+- Control characters in a report are printed as U+FFFD.
