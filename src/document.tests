@@ -33,29 +33,67 @@ test "a listed word may have punctuation in it or around it" {
   expect unknown("e-mial etc C+ tis well-knwon", known) == "e@1 mial@3 etc@8 C@12 tis@15 knwon@24"
 }
 
-table Token | text: Str | is_unknown: Bool {
-  known     | "été"     | false
-  number    | "42"      | false
-  plain     | "teh"     | true
-  wide      | "мир’s"   | true
+test "a listed word may have two marks at each end, and no more" {
+  mark = each("+", "'", "«", "🙂")
+  (before, after) = (each(0..=3), each(0..=3))
+  listed = "{mark.repeat(before)}C{mark.repeat(after)}"
+  for typed_before in 0..=4 {
+    for typed_after in 0..=4 {
+      line = "{mark.repeat(typed_before)}C{mark.repeat(typed_after)}"
+      passes = before <= min(typed_before, 2) and after <= min(typed_after, 2)
+      expect unknown(line, known: listed) == if passes { "" } else { "C@{typed_before + 1}" }
+    }
+  }
 }
 
-table Gap | text: Str {
-  space   | " "
-  comma   | ", "
-  hyphen  | "-"
-  dash    | "—"
-  quotes  | "'\u{a0}«"
+test "a listed word with punctuation doesn't cover for another word in its run" {
+  known = "e-mail etc. well"
+  expect unknown("e-mail/teh teh/e-mail", known) == "e@1 mail@3 teh@8 teh@12 e@16 mail@18"
+  expect unknown("well-etc. etc.42 e-mail", known) == "etc@6 etc@11"
+}
+
+// `unlisted` has the token's words that the list doesn't have by themselves.
+table Token       | text: Str | is_listed: Bool | unlisted: Str {
+  known           | "été"     | true            | ""
+  number          | "42"      | false           | ""
+  plain           | "teh"     | false           | "teh"
+  wide            | "мир’s"   | false           | "мир’s"
+  inner_mark      | "x-ray"   | true            | "x ray"
+  known_part      | "été·là"  | true            | "là"
+  number_part     | "3-D"     | true            | "D"
+  marks_after     | "C++"     | true            | "C"
+  marks_around    | "¡¿qué?!" | true            | "qué"
+  too_many_after  | "so………"   | true            | "so"
+  too_many_before | "………and"  | true            | "and"
+  misspelled      | "x-rya"   | false           | "x rya"
+}
+
+table Gap | text: Str  | has_blank: Bool {
+  space   | " "        | true
+  comma   | ", "       | true
+  hyphen  | "-"        | false
+  dash    | "—"        | true
+  quotes  | "'\u{a0}«" | true
+  parens  | ")))\t(((" | true
 }
 
 test "every unknown word is found where it was put" (parts: List<(Token, Gap)>) {
   var line = "", expected = List<Text>()
-  for (token, gap) in parts {
-    if token.is_unknown { expected.push("{token.text}@{line.char_count() + 1}") }
+  for i, (token, gap) in parts {
+    is_alone = (i == 0 or parts[i - 1].1.has_blank) and (gap.has_blank or i == parts.size - 1)
+    has_few_marks = token is not :too_many_after | :too_many_before
+    if not (token.is_listed and is_alone and has_few_marks) {
+      for word in token.unlisted.words() {
+        before = line + token.text.cut_text(word).0
+        expected.push("{word}@{before.char_count() + 1}")
+      }
+    }
+
     line.add("{token.text}{gap.text}")
   }
 
-  expect unknown(line, known: "été") == expected.join(" ")
+  known = Token.all.filter(token => token.is_listed).map(token => token.text).join(" ")
+  expect unknown(line, known) == expected.join(" ")
 }
 
 test "any text can be scanned, and each column points at its word" (line: Text) {
