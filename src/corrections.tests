@@ -1,5 +1,5 @@
 import ./packing
-import ./samples { Language, Piece, spell }
+import ./samples { Language, Piece, is_one_slip, spell }
 
 fn suggested(list: Str, typed: Str, limit: Size = 10) -> Text {
   file = packing.pack(list.words().list().sorted())
@@ -29,18 +29,6 @@ test "the likeliest corrections come first, up to the limit" {
 test "a form that's only regular isn't offered" {
   list = "jump jumped jumping jumps sing singing sings talk talked talking talks"
   expect suggested(list, "singd") == "sing sings"
-}
-
-// The plain definition: what's left between the common beginning and the common end is one slip.
-fn is_one_slip(a: Str, b: Str) -> Bool {
-  (x, y) = (a.char_list(), b.char_list())
-  start = x.common_prefix(y).size
-  end = x[start..].common_suffix(y[start..]).size
-  match (x[start..x.size - end], y[start..y.size - end]) {
-    ([], [_]) | ([_], []) | ([_], [_]) => true
-    ([p, q], [r, s]) => p == s and q == r
-    else => false
-  }
 }
 
 test "the corrections are just the listed words that are one slip away" (

@@ -1,4 +1,5 @@
-// Generated words, and a slow, plain way to measure a set, for the tests of several modules.
+// Generated words, and slow, plain ways to measure a set and to tell a slip, for the tests of
+// several modules.
 
 import ./dictionary
 import ./layout { Layout }
@@ -60,4 +61,16 @@ pub fn measured_saving(contents: Layout, removed: Size) -> Int {
   sets.remove(removed)
   other = Layout { sets, entries: stems.map(pair => Entry { stem: pair.0, set: pair.1 }) }
   dictionary.encode(other).size - dictionary.encode(contents).size
+}
+
+// The plain definition: what's left between the common beginning and the common end is one slip.
+pub fn is_one_slip(a: Str, b: Str) -> Bool {
+  (x, y) = (a.char_list(), b.char_list())
+  start = x.common_prefix(y).size
+  end = x[start..].common_suffix(y[start..]).size
+  match (x[start..x.size - end], y[start..y.size - end]) {
+    ([], [_]) | ([_], []) | ([_], [_]) => true
+    ([p, q], [r, s]) => p == s and q == r
+    else => false
+  }
 }
