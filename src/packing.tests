@@ -55,3 +55,15 @@ test "the final check notices a missing word, an extra word and a wrong word" {
   expect not holds_exactly(file, ["a", "c"])
   expect not holds_exactly("a\nb\n", ["a", "b"])
 }
+
+test "sets that each save bytes but lose together are all left out" {
+  // The set -d -nsbedadd is on "at" and "c", and the set - -dad is on "atnsbe" and "ddcd". Without
+  // either one, the table has to spell out "atnsbedad", but without both, it only does that once.
+  list = "atd atnsbe atnsbedad atnsbedadd cd cnsbedadd cnsbedtc ddcd ddcddad ddcddadadtnsbedad"
+  words = list.words().list()
+  learned = pruning.prune(learning.learn(words), words)
+  expect learned.sets.size == 3 and [1, 2].all(set => measured_saving(learned, set) > 0)
+  plain = dictionary.encode(layout.plain(words))
+  expect dictionary.encode(learned).size > plain.size
+  expect pack(words) == plain
+}
