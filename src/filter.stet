@@ -15,7 +15,15 @@ inline fn Filter.index(self, key: u64) -> Int { Int(key.mul_high(u64(@words.size
 inline fn bits_of(key: u64) -> u64 { (u64(1) << (key & 63)) | (u64(1) << ((key >> 6) & 63)) }
 
 // A key has to be a well-mixed hash.
-pub fn Filter.add(edit self, key: u64) { @words[@index(key)] |= bits_of(key) }
+pub fn Filter.add(edit self, key: u64) {
+  // A key that was added is never ruled out, whatever is added later.
+  claim @may_have(key)
+  claim every other: u64 {
+    if (old self).may_have(other) { @may_have(other) }
+  }
+
+  @words[@index(key)] |= bits_of(key)
+}
 
 pub inline fn Filter.may_have(self, key: u64) -> Bool {
   @words[@index(key)] & bits_of(key) == bits_of(key)
