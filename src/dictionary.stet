@@ -68,12 +68,10 @@ pub fn open(file: [u8]) -> Dictionary fails Unreadable {
   }
 
   var longest_stem: Size = 0
-  stems = stem_table.open(reader.rest, (entry, kept) => {
-    if entry.set >= sets.size { fail Unreadable.damaged }
-
+  stems = stem_table.open(reader.rest, sets.size, (stem, kept) => {
     // The characters before the last kept one have been seen in an earlier stem.
-    add_chars(entry.stem[utf8.char_start(entry.stem, max(kept - 1, 0))..], edit alphabet)
-    longest_stem = max(longest_stem, entry.stem.size)
+    add_chars(stem[utf8.char_start(stem, max(kept - 1, 0))..], edit alphabet)
+    longest_stem = max(longest_stem, stem.size)
   }) catch stem_table.Malformed(_) {
     fail Unreadable.damaged
   }

@@ -74,58 +74,58 @@ inline fn read_change(bytes: [u8], offset: Size) -> Change? {
   Change { dropped, added, set, next: at }
 }
 
-// Calls `visit` with each entry, the number of bytes that its stem shares with the one before, and
-// the offset of the next entry. Fails at the first entry that `write` couldn't have meant.
-fn scan<E>(bytes: [u8], visit: fn(Entry, Size, Size) fails E) fails E | Malformed {
-  var stem = List<u8>()
-  var offset: Size = 0
-  while offset < bytes.size {
-    change = read_change(bytes, offset) else fail Malformed {}
-    kept = Size.of(stem.size - change.dropped) else fail Malformed {}
-    first_added = change.added.first() else fail Malformed {}
-    if kept < stem.size and first_added <= stem[kept] { fail Malformed {} }
-    stem.truncate(kept)
-    stem.extend(change.added)
-    offset = change.next
-    visit(Entry { stem, set: change.set }, kept, offset)
-  }
-}
+// An entry with its whole stem, and the offset of the next one. The default comes before the first.
+pub data Row { stem: List<u8> = [], set: Size = 0, next: Size = 0 }
 
-// An entry whose whole stem is kept in memory, so that a search can start from it.
-data Bookmark { stem: List<u8>, set: Size, next: Size }
+// Moves to the next row, and returns the number of bytes that its stem shares with this one. Fails
+// at an entry that `write` couldn't have meant.
+inline fn Row.advance(edit self, bytes: [u8]) -> Size fails Malformed {
+  change = read_change(bytes, @next) else fail Malformed {}
+  kept = Size.of(@stem.size - change.dropped) else fail Malformed {}
+  first_added = change.added.first() else fail Malformed {}
+  if kept < @stem.size and first_added <= @stem[kept] { fail Malformed {} }
+  @stem.truncate(kept)
+  @stem.extend(change.added)
+  (@set, @next) = (change.set, change.next)
+  kept
+}
 
 pub type Table {
   bytes: [u8],
-  bookmarks: List<Bookmark>,
-  heads: List<u64>,  // Each bookmark's `head_of`, side by side for the cache's sake.
-  filter: Filter,    // Spares most of the searches that would find nothing.
+  bookmarks: List<Row>,  // A few rows are kept in memory, so that a search can start from them.
+  heads: List<u64>,      // Each bookmark's `head_of`, side by side for the cache's sake.
+  filter: Filter,        // Spares most of the searches that would find nothing.
 }
 
 // Returns a stem's first eight bytes as a number, which never sorts against the stems' order.
 inline fn head_of(stem: [u8]) -> u64 { stem.load_le64_padded().swap_bytes() }
 
-// Checks the table, and calls `visit` with each entry and the number of bytes that its stem shares
-// with the one before.
-pub fn open<E>(bytes: [u8], visit: fn(Entry, Size) fails E) -> Table fails E | Malformed {
-  var bookmarks = List<Bookmark>(), filter = Filter(bytes.size / typical_entry_size)
-  scan(bytes, (entry, kept, next) => {
-    // Long stems get fewer bookmarks, so that their copies never outgrow the table.
-    spacing = max(bookmark_spacing, entry.stem.size)
-    is_due = if bookmarks.last() is some(last) { next - last.next >= spacing } else { true }
-    if is_due {
-      bookmarks.push(Bookmark { stem: copy entry.stem, set: entry.set, next })
-    }
+// Checks the table, whose sets have to be numbered below `set_count`. Calls `visit` with each stem,
+// and the number of bytes that it shares with the one before.
+pub fn open<E>(bytes: [u8], set_count: Size, visit: fn([u8], Size) fails E) -> Table
+    fails E | Malformed {
+  var bookmarks = List<Row>(), filter = Filter(bytes.size / typical_entry_size)
+  var row = Row {}
+  while row.next < bytes.size {
+    kept = row.advance(bytes)
+    if row.set >= set_count { fail Malformed {} }
 
-    filter.add(hash.of(entry.stem))
-    visit(entry, kept)
-  })
+    // Long stems get fewer bookmarks, so that their copies never outgrow the table.
+    spacing = max(bookmark_spacing, row.stem.size)
+    is_due = if bookmarks.last() is some(last) { row.next - last.next >= spacing } else { true }
+    if is_due { bookmarks.push(row) }
+    filter.add(hash.of(row.stem))
+    visit(row.stem, kept)
+  }
 
   Table { bytes, heads: bookmarks.map(bookmark => head_of(bookmark.stem)), bookmarks, filter }
 }
 
 pub fn Table.each_entry<E>(self, visit: fn(Entry) fails E) fails E {
-  scan(@bytes, (entry, _, _) => visit(entry)) catch Malformed(_) {
-    panic("the table was checked when it was opened")
+  var row = Row {}
+  while row.next < @bytes.size {
+    _ = row.advance(@bytes) catch _ { panic("the table was checked when it was opened") }
+    visit(Entry { stem: row.stem, set: row.set })
   }
 }
 
@@ -135,7 +135,7 @@ pub inline fn Table.find(self, stem: [u8]) -> Size? {
 }
 
 // Returns the last bookmark that isn't after the stem.
-fn Table.bookmark_for(self, stem: [u8]) -> read Bookmark? {
+fn Table.bookmark_for(self, stem: [u8]) -> read Row? {
   from self
 
   head = head_of(stem)

@@ -16,7 +16,7 @@ fn written(entries: [Entry]) -> List<u8> {
 }
 
 fn opened(bytes: [u8]) -> Table {
-  open(bytes, (_, _) => {})
+  open(bytes, set_count: 1 << 16, (_, _) => {})
 }
 
 test "the format, worked by hand" {
