@@ -77,15 +77,54 @@ inline fn read_change(bytes: [u8], offset: Size) -> Change? {
 // An entry with its whole stem, and the offset of the next one. The default comes before the first.
 pub data Row { stem: List<u8> = [], set: Size = 0, next: Size = 0 }
 
+// The table's bytes turn `row` into `after`, whose stem parts from it with a greater or extra byte.
+spec fn leads_to(bytes: [u8], row: Row, after: Row) -> Bool {
+  opaque
+
+  require bytes.size <= 1 << 48
+
+  change = read_change(bytes, row.next) else return false
+  kept = row.stem.size - change.dropped
+  kept >= 0
+    and change.added.size > 0
+    and (kept == row.stem.size or row.stem[kept] < change.added[0])
+    and after.stem == row.stem[..kept] + change.added
+    and after.set == change.set
+    and after.next == change.next
+}
+
+// Where a walk stands once it has read this many of the rows.
+spec fn reached(rows: [Row], count: Int) -> Row {
+  if 0 < count <= rows.size { rows[count - 1] } else { Row {} }
+}
+
+spec fn are_first_rows(bytes: [u8], rows: [Row]) -> Bool {
+  require bytes.size <= 1 << 48
+
+  every i in 0..rows.size { leads_to(bytes, reached(rows, i), rows[i]) }
+}
+
+spec fn is_rising(rows: [Row]) -> Bool {
+  every j in 0..rows.size {
+    every i in 0..j { rows[i].stem.less(rows[j].stem) }
+  }
+}
+
 // Moves to the next row, and returns the number of bytes that its stem shares with this one. Fails
 // at an entry that `write` couldn't have meant.
 inline fn Row.advance(edit self, bytes: [u8]) -> Size fails Malformed {
+  claim if succeeds { leads_to(bytes, old self, self) }
+  claim if succeeds {
+    (old self).stem.less(@stem) and old @next < @next <= bytes.size
+  }
+
   change = read_change(bytes, @next) else fail Malformed {}
   kept = Size.of(@stem.size - change.dropped) else fail Malformed {}
   first_added = change.added.first() else fail Malformed {}
   if kept < @stem.size and first_added <= @stem[kept] { fail Malformed {} }
   @stem.truncate(kept)
   @stem.extend(change.added)
+  proof less_past((old self).stem, @stem, kept)
   (@set, @next) = (change.set, change.next)
   kept
 }
@@ -95,7 +134,17 @@ pub type Table {
   bookmarks: List<Row>,  // A few rows are kept in memory, so that a search can start from them.
   heads: List<u64>,      // Each bookmark's `head_of`, side by side for the cache's sake.
   filter: Filter,        // Spares most of the searches that would find nothing.
+  pub readonly rows: ProofOnly<List<Row>>,
 }
+  // The rows are what the bytes hold, from the first to the last.
+  claim are_first_rows(@bytes, @rows) and reached(@rows, @rows.size).next == @bytes.size
+  claim is_rising(@rows)
+  claim every row in @rows { row.stem.size > 0 }
+  claim every row in @rows { @filter.may_have(hash.of(row.stem)) }
+  claim every bookmark in @bookmarks { @rows.has(bookmark) }
+  claim @bookmarks.first() == @rows.first()
+  claim @heads.size == @bookmarks.size
+    and every i in 0..@heads.size { @heads[i] == head_of(@bookmarks[i].stem) }
 
 // Returns a stem's first eight bytes as a number, which never sorts against the stems' order.
 inline fn head_of(stem: [u8]) -> u64 { stem.load_le64_padded().swap_bytes() }
@@ -104,10 +153,24 @@ inline fn head_of(stem: [u8]) -> u64 { stem.load_le64_padded().swap_bytes() }
 // and the number of bytes that it shares with the one before.
 pub fn open<E>(bytes: [u8], set_count: Size, visit: fn([u8], Size) fails E) -> Table
     fails E | Malformed {
+  claim if succeeds {
+    every row in result.rows { row.set < set_count }
+  }
+
   var bookmarks = List<Row>(), filter = Filter(bytes.size / typical_entry_size)
   var row = Row {}
+  spec var rows = List<Row>()
   while row.next < bytes.size {
+    invariant row == reached(rows, rows.size) and row.next <= bytes.size
+    invariant are_first_rows(bytes, rows)
+    invariant is_rising(rows)
+    invariant every done in rows { done.stem.size > 0 and done.set < set_count }
+    invariant every done in rows { filter.may_have(hash.of(done.stem)) }
+    invariant every bookmark in bookmarks { rows.has(bookmark) }
+    invariant bookmarks.first() == rows.first()
+
     kept = row.advance(bytes)
+    spec rows = rows + [row]
     if row.set >= set_count { fail Malformed {} }
 
     // Long stems get fewer bookmarks, so that their copies never outgrow the table.
@@ -118,7 +181,13 @@ pub fn open<E>(bytes: [u8], set_count: Size, visit: fn([u8], Size) fails E) -> T
     visit(row.stem, kept)
   }
 
-  Table { bytes, heads: bookmarks.map(bookmark => head_of(bookmark.stem)), bookmarks, filter }
+  Table {
+    bytes,
+    heads: bookmarks.map(bookmark => head_of(bookmark.stem)),
+    bookmarks,
+    filter,
+    rows: proof_only(rows),
+  }
 }
 
 pub fn Table.each_entry<E>(self, visit: fn(Entry) fails E) fails E {
@@ -131,12 +200,34 @@ pub fn Table.each_entry<E>(self, visit: fn(Entry) fails E) fails E {
 
 // Returns the number of the stem's set, or none if the table doesn't have the stem.
 pub inline fn Table.find(self, stem: [u8]) -> Size? {
+  // A stem that's found is in the table, with that set, and a stem that's in the table is found.
+  claim if result is some(set) {
+    any row in @rows { row.stem == stem and row.set == set }
+  }
+
+  claim every row in @rows {
+    if row.stem == stem { result == row.set }
+  }
+
   if @filter.may_have(hash.of(stem)) { @search(stem) } else { none }
 }
 
 // Returns the last bookmark that isn't after the stem.
 fn Table.bookmark_for(self, stem: [u8]) -> read Row? {
   from self
+  claim if result is some(bookmark) {
+    @rows.has(bookmark) and not stem.less(bookmark.stem)
+  } else {
+    every row in @rows { stem.less(row.stem) }
+  }
+
+  prove every i in 0..@heads.size {
+    (@heads[i] >= head_of(stem) or @bookmarks[i].stem.less(stem))
+      and (@heads[i] <= head_of(stem) or stem.less(@bookmarks[i].stem))
+  } by {
+    heads_keep_order(@bookmarks[i].stem, stem)
+    heads_keep_order(stem, @bookmarks[i].stem)
+  }
 
   head = head_of(stem)
   var after = @heads.partition_point(other => other <= head)
@@ -149,26 +240,85 @@ fn Table.bookmark_for(self, stem: [u8]) -> read Row? {
 }
 
 fn Table.search(self, stem: [u8]) -> Size? {
+  claim if result is some(set) {
+    any row in @rows { row.stem == stem and row.set == set }
+  }
+
+  claim if result is none {
+    every row in @rows { row.stem != stem }
+  }
+
   start = try @bookmark_for(stem)
 
   // The stems on the way are never rebuilt. It's enough to know how long the current one is, and
   // how many of its bytes match.
   var size = start.stem.size, matched = stem.common_prefix(start.stem).size
   var set = start.set, offset = start.next
+  spec var at = @rows.find(start) else 0
+  proof less_past(start.stem, stem, matched)
   while matched < stem.size {
+    invariant 0 <= at < @rows.size
+    invariant size == @rows[at].stem.size and set == @rows[at].set and offset == @rows[at].next
+    invariant falls_short(@rows[at].stem, stem, matched)
+
+    proof less_past(@rows[at].stem, stem, matched)
+    prove every i in 0..=at { @rows[i].stem.less(stem) }
+    prove if at + 1 < @rows.size { leads_to(@bytes, @rows[at], @rows[at + 1]) }
     change = try read_change(@bytes, offset)
+    prove at + 1 < @rows.size
+    spec (current, after) = (@rows[at].stem, @rows[at + 1].stem)
     kept = size - change.dropped
-    if kept < matched { return none }  // A byte that matched has grown, so we're past the stem.
+    prove 0 <= kept <= size and change.added.size > 0 and after == current[..kept] + change.added
+    prove kept == size or current[kept] < change.added[0]
+    if kept < matched {
+      proof less_past(stem, after, kept)
+      prove stem.less(after)
+      return none  // A byte that matched has grown, so we're past the stem.
+    }
+
     if kept == matched {
       common = change.added.common_prefix(stem[matched..]).size
       matched += common
+      prove after[..matched] == stem[..matched]
+      proof less_past(stem, after, matched)
       if change.added.get(common) is some(theirs) {
         if theirs > (try stem.get(matched)) { return none }
       }
     }
 
+    prove falls_short(after, stem, matched)
+    spec at += 1
     (size, set, offset) = (kept + change.added.size, change.set, change.next)
   }
 
   set
+}
+
+// `current` matches this many of the stem's bytes, and then it ends or has a smaller one.
+spec fn falls_short(current: [u8], stem: [u8], matched: Int) -> Bool {
+  0 <= matched <= min(current.size, stem.size)
+    and current[..matched] == stem[..matched]
+    and (matched == current.size or (matched < stem.size and current[matched] < stem[matched]))
+}
+
+proof fn heads_keep_order(a: [u8], b: [u8]) {
+  require a.size <= 1 << 48, b.size <= 1 << 48
+  claim if head_of(a) < head_of(b) { a.less(b) }
+
+  (x, y) = (a.load_le64_padded(), b.load_le64_padded())
+  prove if x.swap_bytes() < y.swap_bytes() {
+    any k in 0..8 {
+      u8.wrap(x >> (8 * k)) < u8.wrap(y >> (8 * k))
+        and every j in 0..8 { j >= k or u8.wrap(x >> (8 * j)) == u8.wrap(y >> (8 * j)) }
+    }
+  } by bits
+
+  prove every k in 0..8 {
+    if (a.get(k) else 0) < (b.get(k) else 0)
+        and every j in 0..k { (a.get(j) else 0) == (b.get(j) else 0) } {
+      a.less(b)
+    }
+  } by {
+    less_past(a, b, min(k, a.size))
+  }
 }
