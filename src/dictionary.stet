@@ -55,6 +55,24 @@ pub type Dictionary {
   stems: stem_table.Table,
   endings: EndingIndex,
 }
+  claim every row in @stems.rows { row.set < @sets.size }
+  claim every set in @sets { is_rising(set) }
+  claim every set in @sets {
+    every ending in set { @endings.lets_through(ending) }
+  }
+
+spec fn is_rising(endings: [[u8]]) -> Bool {
+  every j in 0..endings.size {
+    every i in 0..j { endings[i].less(endings[j]) }
+  }
+}
+
+// What the file means: each of its stems, followed by each ending of that stem's set.
+pub spec fn Dictionary.stores(self, word: [u8]) -> Bool {
+  any row in @stems.rows {
+    any ending in @sets[row.set] { word == row.stem + ending }
+  }
+}
 
 pub fn open(file: [u8]) -> Dictionary fails Unreadable {
   claim never panics
@@ -97,10 +115,16 @@ fn checked_body(file: [u8]) -> [u8] fails Unreadable {
 }
 
 fn read_sets(edit reader: cursor.Cursor) -> List<Endings> {
+  claim if succeeds {
+    every set in result { is_rising(set) }
+  }
+
   var sets = layout.built_in_sets()
   for _ in 0..reader.varint_size() {
     var endings = List<[u8]>()
     for _ in 0..reader.varint_size() {
+      invariant is_rising(endings)
+
       ending = reader.length_prefixed()
       if endings.last() is some(previous) and not previous.less(ending) { fail Unreadable.damaged }
       endings.push(ending)
@@ -114,12 +138,26 @@ fn read_sets(edit reader: cursor.Cursor) -> List<Endings> {
 
 // Returns true if the word is some stem followed by an ending from that stem's own set.
 pub fn Dictionary.accepts(self, word: [u8]) -> Bool {
-  claim if result {
-    any split in 0..=word.size {
-      @stems.find(word[..split]) is some(set)
-        and @sets.get(set) is some(endings)
-        and endings.has(word[split..])
+  claim result == @stores(word)
+
+  prove every row in @stems.rows {
+    every ending in @sets[row.set] {
+      if word == row.stem + ending {
+        word[..row.stem.size] == row.stem
+          and word[row.stem.size..] == ending
+          and @stems.find(word[..row.stem.size]) == row.set
+          and @endings.lets_through(word[row.stem.size..])
+          and has_ending(@sets[row.set], word[row.stem.size..])
+      }
     }
+  }
+
+  prove every split in 0..=word.size {
+    if @stems.find(word[..split]) is some(set) and has_ending(@sets[set], word[split..]) {
+      @stores(word)
+    }
+  } by {
+    prove word == word[..split] + word[split..]
   }
 
   @endings.any_split(word, split => {
@@ -128,6 +166,8 @@ pub fn Dictionary.accepts(self, word: [u8]) -> Bool {
 }
 
 fn has_ending(endings: Endings, ending: [u8]) -> Bool {
+  claim if is_rising(endings) { result == endings.has(ending) }
+
   at = endings.partition_point(other => other.less(ending))
   at < endings.size and endings[at] == ending
 }
