@@ -139,6 +139,8 @@ fn read_sets(edit reader: cursor.Cursor) -> List<Endings> {
 // Returns true if the word is some stem followed by an ending from that stem's own set.
 pub fn Dictionary.accepts(self, word: [u8]) -> Bool {
   claim result == @stores(word)
+  claim never panics
+  claim terminates
 
   prove every row in @stems.rows {
     every ending in @sets[row.set] {
@@ -163,6 +165,51 @@ pub fn Dictionary.accepts(self, word: [u8]) -> Bool {
   @endings.any_split(word, split => {
     @stems.find(word[..split]) is some(set) and has_ending(@sets[set], word[split..])
   })
+}
+
+// Returns true only if the dictionary accepts these words, which have to be distinct, and no
+// others.
+//
+// If it accepts each of n words, and has only n pairs of a stem and an ending, then it has none
+// left for any other word.
+pub fn Dictionary.holds_exactly(self, words: [Str]) -> Bool {
+  proved require words.all_distinct(word => word.bytes)
+  claim if result {
+    every text: [u8] {
+      @accepts(text) == any word in words { word.bytes == text }
+    }
+  }
+
+  sizes: List<Size> = @sets.map(set => set.size)
+  is_exact = @stems.total(sizes) == words.size and words.all(word => @accepts(word))
+  spec stored = spelled_out(@stems.rows, @sets)
+  prove every text: [u8] { @stores(text) == stored.has(text) }
+  proof count_of_pairs(@stems.rows, @sets, sizes)
+  prove if is_exact {
+    every text in stored {
+      any word in words { word.bytes == text }
+    }
+  } by {
+    pigeonhole(words, word => word.bytes, stored)
+  }
+
+  is_exact
+}
+
+// The word of each pair of a stem and an ending.
+spec fn spelled_out(rows: [stem_table.Row], sets: [Endings]) -> List<[u8]> {
+  rows.flat_map(row => (sets.get(row.set) else []).map(ending => row.stem + ending))
+}
+
+proof fn count_of_pairs(rows: [stem_table.Row], sets: [Endings], sizes: [Size]) {
+  require sizes.size == sets.size, every i in 0..sets.size { sizes[i] == sets[i].size }
+  claim spelled_out(rows, sets).size == rows.sum(row => sizes.get(row.set) else 0)
+
+  if rows.last() is some(last) {
+    before = rows[..rows.size - 1]
+    count_of_pairs(before, sets, sizes)
+    prove rows == before + [last]
+  }
 }
 
 fn has_ending(endings: Endings, ending: [u8]) -> Bool {

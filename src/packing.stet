@@ -5,9 +5,21 @@ import ./layout
 import ./learning
 import ./pruning
 
-// The words have to be sorted and distinct.
+// The file opens, and then accepts each of these words and nothing else.
+pub spec fn accepts_just(file: [u8], words: [Str]) -> Bool {
+  require file.size <= 1 << 48
+
+  dictionary.open(file) returns packed and every text: [u8] {
+    packed.accepts(text) == any word in words { word.bytes == text }
+  }
+}
+
 pub fn pack(words: [Str]) -> List<u8> {
-  claim holds_exactly(result, words)
+  proved require every j in 0..words.size {
+    every i in 0..j { words[i] < words[j] }
+  }
+
+  claim accepts_just(result, words)
   claim result.size <= dictionary.encode(layout.plain(words)).size
 
   learned = dictionary.encode(pruning.prune(learning.learn(words), words))
@@ -19,11 +31,10 @@ pub fn pack(words: [Str]) -> List<u8> {
   file
 }
 
-// If a file accepts each of n distinct words, and has only n pairs of a stem and an ending, then it
-// has none left for any other word.
 fn holds_exactly(file: [u8], words: [Str]) -> Bool {
+  proved require words.all_distinct(word => word.bytes)
+  claim if result { accepts_just(file, words) }
+
   packed = dictionary.open(file) catch _ { return false }
-  var pairs = 0
-  packed.each_stem(entry => { pairs += packed.sets[entry.set].size })
-  pairs == words.size and words.all(word => packed.accepts(word))
+  packed.holds_exactly(words)
 }

@@ -198,6 +198,28 @@ pub fn Table.each_entry<E>(self, visit: fn(Entry) fails E) fails E {
   }
 }
 
+// Adds up the weights of all the entries' sets.
+pub fn Table.total(self, weights: [Size]) -> Int {
+  claim result == @rows.sum(row => weights.get(row.set) else 0)
+
+  var row = Row {}, total = 0
+  spec var count = 0
+  while row.next < @bytes.size {
+    invariant 0 <= count <= @rows.size and row == reached(@rows, count)
+    invariant total == @rows[..count].sum(done => weights.get(done.set) else 0)
+
+    prove count < @rows.size and leads_to(@bytes, row, @rows[count])
+    _ = row.advance(@bytes) catch _ { panic("the table was checked when it was opened") }
+    prove row == @rows[count]
+    spec count += 1
+    total += weights[row.set]
+  }
+
+  prove if count < @rows.size { leads_to(@bytes, row, @rows[count]) }
+  prove count == @rows.size
+  total
+}
+
 // Returns the number of the stem's set, or none if the table doesn't have the stem.
 pub inline fn Table.find(self, stem: [u8]) -> Size? {
   // A stem that's found is in the table, with that set, and a stem that's in the table is found.
