@@ -77,6 +77,11 @@ pub spec fn Dictionary.stores(self, word: [u8]) -> Bool {
 pub fn open(file: [u8]) -> Dictionary fails Unreadable {
   claim never panics
 
+  // A file is refused unless it ends with the checksum of all its other bytes.
+  claim if succeeds {
+    file.size >= 4 and file.load_le32(file.size - 4) == crc.crc32(0, file[..file.size - 4])
+  }
+
   var reader = cursor.new(checked_body(file))
   sets = read_sets(edit reader) catch cursor.Error(_) { fail Unreadable.damaged }
 

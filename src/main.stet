@@ -10,6 +10,16 @@ import ./overview
 import ./packing
 import ./word_list
 
+// All that's ever saved is a dictionary of just the words that were read, and it's saved in one
+// step.
+claim before io.save(_, saved, _) {
+  any io.Reader.read_all(_, _) returned text {
+    word_list.parse(text) returns words and packing.accepts_just(saved, words)
+  }
+}
+
+claim never uses files except [files.read, io.save]
+
 // A spelling checker that packs a word list as stems and shared sets of endings.
 type Command =
   | pack(list: cli.FileOrDash, Pack)  // pack a list that has one word on each line
