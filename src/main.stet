@@ -43,12 +43,21 @@ const trouble: u8 = 2
 // Something is wrong with a file that the user named.
 data BadFile { name: Text, problem: Text }
 
-fn pack(list: cli.FileOrDash, out: cli.File) -> u8 {
-  if list.path() is some(path) and io.is_same_file(path, out.path()) {
-    fail BadFile { name: out.text(), problem: "the dictionary would overwrite the word list" }
+// Refuses a list that's the output file too, even if it comes by `< file`.
+fn open_list(list: cli.FileOrDash, out: cli.File) -> io.Reader {
+  clash = BadFile { name: out.text(), problem: "the dictionary would overwrite the word list" }
+  if list.path() is some(path) {
+    if io.is_same_file(path, out.path()) { fail clash }
+    return io.reader(path)
   }
 
-  text = io.reader_or_stdin(list.path()).read_all()
+  file = io.open_stdin() else return io.stdin()
+  if io.stat(out.path()) is some(target) and target.is_same_file(file.stat()) { fail clash }
+  file.into_reader()
+}
+
+fn pack(list: cli.FileOrDash, out: cli.File) -> u8 {
+  text = open_list(list, out).read_all()
   words = word_list.parse(text) catch e { fail BadFile { name: list.text(), problem: "{e}" } }
   file = packing.pack(words)
   io.save(out.path(), file)

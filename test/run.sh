@@ -23,6 +23,16 @@ expect_exit 0 "$PROGRAM" pack list -o dict
 expect_exit 0 "$PROGRAM" words dict
 LC_ALL=C sort out | diff list -
 
+# A list that comes from standard input isn't overwritten either.
+cp list kept
+expect_exit 2 "$PROGRAM" pack - -o list < list
+expect_text err 'would overwrite the word list'
+cmp list kept
+expect_exit 0 "$PROGRAM" pack - -o redirected < list
+cmp dict redirected
+cat list | "$PROGRAM" pack - -o redirected > out
+cmp dict redirected
+
 expect_exit 2 "$PROGRAM" words missing
 expect_text err 'no such file or folder'
 
