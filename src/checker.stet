@@ -5,6 +5,7 @@ import ./corrections
 import ./dictionary { Dictionary }
 import ./document
 import ./prose
+import ./slips { differ_by_slip }
 
 pub data Options {
   prose: Bool = false,    // let capitals and curly apostrophes stand for plain ones
@@ -21,9 +22,18 @@ pub Options is cli.Cli {
 const max_remembered = 1 << 16
 
 pub type Checker { packed: read Dictionary, options: Options, remembered: Map<Text, List<Text>> }
-  claim every _, offered in @remembered {
-    every word in offered { @packed.accepts(word) }
+  claim every typed, offered in @remembered {
+    every word in offered { @packed.accepts(word) and is_near(@options, typed, word) }
   }
+
+// The word is one slip from what was typed, or with --prose, from something that it may stand for.
+spec fn is_near(options: Options, typed: Str, word: Str) -> Bool {
+  if options.prose {
+    any reading in prose.readings(typed) { differ_by_slip(reading, word) }
+  } else {
+    differ_by_slip(typed, word)
+  }
+}
 
 pub fn Checker.new(packed: read Dictionary, options: Options) -> Checker {
   Checker { packed, options, remembered: Map() }
@@ -56,6 +66,7 @@ fn knows(packed: Dictionary, options: Options, word: Str) -> Bool {
 
 fn Checker.corrections(edit self, word: Str) -> List<Text> {
   claim every correction in result { @packed.accepts(correction) }
+  claim every correction in result { is_near(@options, word, correction) }
 
   if @remembered.get(word) is some(offered) { return offered }
   readings: List<Text> = if @options.prose { prose.readings(word) } else { [word] }

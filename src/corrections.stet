@@ -3,6 +3,7 @@
 
 import unicode
 import ./dictionary { Dictionary }
+import ./slips { codes, first_char, differ_by_slip, slip_at }
 
 // The likeliest kinds come first.
 type Slip = wrong_case | swapped | wrong_doubling | left_out | extra | wrong_letter
@@ -12,16 +13,29 @@ data Correction { word: Text, slip: Slip, changes_start: Bool }
 // Returns the likeliest accepted words that are one slip from any reading of what was typed.
 pub fn suggest(packed: Dictionary, readings: [Text], limit: Size) -> List<Text> {
   claim every word in result { packed.accepts(word) }
+  claim every word in result {
+    any typed in readings { differ_by_slip(typed, word) }
+  }
+
   claim result.size <= limit
 
   if limit == 0 { return [] }
   var found = List<Correction>()
   for typed in readings {
     invariant every each in found { packed.accepts(each.word) }
+    invariant every each in found {
+      any reading in readings { differ_by_slip(reading, each.word) }
+    }
 
     // Undoing a slip takes away at most one character, of up to four bytes.
     if typed.size - 4 > packed.longest_word { continue }
     each_candidate(typed, packed.alphabet, (word, slip) => {
+      invariant every each in found { packed.accepts(each.word) }
+      invariant every each in found {
+        any reading in readings { differ_by_slip(reading, each.word) }
+      }
+
+      prove differ_by_slip(typed, word)
       if packed.accepts(word) {
         found.push(Correction {
           word,
@@ -46,10 +60,15 @@ pub fn suggest(packed: Dictionary, readings: [Text], limit: Size) -> List<Text> 
 // outside the alphabet.
 inline fn each_candidate(typed: Str, alphabet: [Char], visit: fn(Str, Slip)) {
   chars = typed.char_list()
+  spec points = utf8_chars(typed)
   var candidate = ""
   var at: Size = 0
   for i in 0..=chars.size {
+    invariant at <= typed.size and utf8_chars(typed[at..]) == points[min(i, chars.size)..]
+
     (before, rest) = (typed[..at], typed[at..])
+    proof utf8_chars_cut(typed, at)
+    prove utf8_chars(before) == points[..i]
     (previous, here, next) = (chars.get(i - 1), chars.get(i), chars.get(i + 1))
 
     // In a run of equal characters, only the first place is tried, as the others give the same
@@ -57,18 +76,24 @@ inline fn each_candidate(typed: Str, alphabet: [Char], visit: fn(Str, Slip)) {
     for c in alphabet {
       if previous == c { continue }
       splice(edit candidate, before, [c], rest)
+      proof slip_at(typed, candidate, i, codes([c]) + points[i..])
       visit(candidate, if here == c { :wrong_doubling } else { :left_out })
     }
 
     typed_char = here else break
     after = rest[typed_char.utf8_size()..]
+    proof first_char(rest, typed_char)
+    prove utf8_chars(after) == points[i + 1..]
     if previous != here {
       splice(edit candidate, before, [], after)
+      proof slip_at(typed, candidate, i, points[i + 1..])
       visit(candidate, if next == here { :wrong_doubling } else { :extra })
     }
 
     if next is some(second) and second != typed_char {
       splice(edit candidate, before, [second, typed_char], after[second.utf8_size()..])
+      proof first_char(after, second)
+      proof slip_at(typed, candidate, i, [points[i + 1], points[i]] + points[i + 2..])
       visit(candidate, :swapped)
     }
 
@@ -76,6 +101,7 @@ inline fn each_candidate(typed: Str, alphabet: [Char], visit: fn(Str, Slip)) {
     for c in alphabet {
       if c == typed_char { continue }
       splice(edit candidate, before, [c], after)
+      proof slip_at(typed, candidate, i, codes([c]) + points[i + 1..])
       visit(candidate, if c == lower or c == upper { :wrong_case } else { :wrong_letter })
     }
 
@@ -84,8 +110,17 @@ inline fn each_candidate(typed: Str, alphabet: [Char], visit: fn(Str, Slip)) {
 }
 
 inline fn splice(edit out: Text, before: Str, middle: [Char], after: Str) {
+  claim utf8_chars(out) == utf8_chars(before) + codes(middle) + utf8_chars(after)
+
   out.clear()
   out.add(before)
-  for c in middle { out.push_char(c) }
+  for i, c in middle {
+    invariant utf8_chars(out) == utf8_chars(before) + codes(middle[..i])
+
+    proof utf8_push(out, Int(u32(c)))
+    out.push_char(c)
+  }
+
+  proof utf8_chars_join(out, after)
   out.add(after)
 }
