@@ -12,6 +12,7 @@ import cursor
 import leb128
 import ./ending_index { EndingIndex }
 import ./layout { Endings, Layout }
+import ./sizes
 import ./stem_table
 import ./utf8
 
@@ -25,23 +26,43 @@ pub table Unreadable | message: LogLine {
   damaged            | "this dictionary is damaged"
 }
 
+pub spec fn file_size(contents: Layout) -> Int {
+  sizes.of_file(
+    contents.sets.last_items(max(contents.sets.size - 1, 0)),
+    stem_table.stems_of(contents.entries),
+    contents.entries.map(entry => Int(entry.set)),
+  )
+}
+
 pub fn encode(contents: Layout) -> List<u8> {
+  claim result.size == file_size(contents)
+
   var bytes = concat([magic, [version]])
   stored_sets = contents.sets[layout.whole_word + 1..]
   leb128.put(edit bytes, u64(stored_sets.size))
-  for endings in stored_sets { write_set(endings, edit bytes) }
+  for at, endings in stored_sets {
+    invariant bytes.size
+      == 5 + sizes.of_number(stored_sets.size) + stored_sets[..at].sum(set => sizes.of_set(set))
+
+    write_set(endings, edit bytes)
+  }
+
   stem_table.write(contents.entries, edit bytes)
   bytes.put_le32(crc.crc32(0, bytes))
   bytes
 }
 
 fn write_set(endings: Endings, edit out: List<u8>) {
+  claim out.size == old out.size + sizes.of_set(endings)
+
   leb128.put(edit out, u64(endings.size))
   for ending in endings { cursor.put_length_prefixed(edit out, ending) }
 }
 
 // Returns the bytes that it takes to store a set.
 pub fn set_size(endings: Endings) -> Size {
+  claim result == sizes.of_set(endings)
+
   var bytes = List<u8>()
   write_set(endings, edit bytes)
   bytes.size
@@ -185,11 +206,11 @@ pub fn Dictionary.holds_exactly(self, words: [Str]) -> Bool {
     }
   }
 
-  sizes: List<Size> = @sets.map(set => set.size)
-  is_exact = @stems.total(sizes) == words.size and words.all(word => @accepts(word))
+  set_sizes: List<Size> = @sets.map(set => set.size)
+  is_exact = @stems.total(set_sizes) == words.size and words.all(word => @accepts(word))
   spec stored = spelled_out(@stems.rows, @sets)
   prove every text: [u8] { @stores(text) == stored.has(text) }
-  proof count_of_pairs(@stems.rows, @sets, sizes)
+  proof count_of_pairs(@stems.rows, @sets, set_sizes)
   prove if is_exact {
     every text in stored {
       any word in words { word.bytes == text }
@@ -206,13 +227,13 @@ spec fn spelled_out(rows: [stem_table.Row], sets: [Endings]) -> List<[u8]> {
   rows.flat_map(row => (sets.get(row.set) else []).map(ending => row.stem + ending))
 }
 
-proof fn count_of_pairs(rows: [stem_table.Row], sets: [Endings], sizes: [Size]) {
-  require sizes.size == sets.size, every i in 0..sets.size { sizes[i] == sets[i].size }
-  claim spelled_out(rows, sets).size == rows.sum(row => sizes.get(row.set) else 0)
+proof fn count_of_pairs(rows: [stem_table.Row], sets: [Endings], counts: [Size]) {
+  require counts.size == sets.size, every i in 0..sets.size { counts[i] == sets[i].size }
+  claim spelled_out(rows, sets).size == rows.sum(row => counts.get(row.set) else 0)
 
   if rows.last() is some(last) {
     before = rows[..rows.size - 1]
-    count_of_pairs(before, sets, sizes)
+    count_of_pairs(before, sets, counts)
     prove rows == before + [last]
   }
 }

@@ -14,6 +14,7 @@
 import leb128
 import ./filter { Filter }
 import ./hash
+import ./sizes
 
 // The value of a half byte whose count goes on in a varint.
 const long_count = 15
@@ -28,24 +29,41 @@ pub data Entry { stem: [u8], set: Size }
 
 pub data Malformed {}
 
+pub spec fn stems_of(entries: [Entry]) -> List<[u8]> { entries.map(entry => entry.stem) }
+
+pub spec fn table_size(entries: [Entry]) -> Int {
+  sizes.of_stems(stems_of(entries)) + entries.sum(entry => sizes.of_number(entry.set))
+}
+
 // The entries have to be in strictly rising order, and no stem may be empty.
 pub fn write(entries: [Entry], edit out: List<u8>) {
+  claim out.size == old out.size + table_size(entries)
+
   var previous: [u8] = []
-  for entry in entries {
+  for at, entry in entries {
+    invariant previous == (stems_of(entries[..at]).last() else [])
+    invariant out.size == old out.size + table_size(entries[..at])
+
+    spec start = out.size
     kept = previous.common_prefix(entry.stem).size
+    prove kept == sizes.shared_size(previous, entry.stem)
     dropped = previous.size - kept
     added = entry.stem[kept..]
     out.push(u8(min(dropped, long_count) * 16 + min(added.size, long_count)))
     if dropped >= long_count { leb128.put(edit out, u64(dropped - long_count)) }
     if added.size >= long_count { leb128.put(edit out, u64(added.size - long_count)) }
     out.extend(added)
+    prove out.size == start + sizes.of_stem(previous, entry.stem)
     leb128.put(edit out, u64(entry.set))
+    prove stems_of(entries[..at + 1]) == stems_of(entries[..at]) + [entry.stem]
     previous = entry.stem
   }
 }
 
 // Returns the bytes that it takes to store these entries as a table.
 pub fn size_of(entries: [Entry]) -> Size {
+  claim result == table_size(entries)
+
   var bytes = List<u8>()
   write(entries, edit bytes)
   bytes.size
