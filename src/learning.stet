@@ -11,7 +11,8 @@ import ./dictionary
 import ./forks { Fork, Split }
 import ./hash
 import ./layout { Endings, Layout, whole_word }
-import ./stem_table { Entry }
+import ./removal { is_in_order }
+import ./stem_table { Entry, stems_of }
 
 // A round looks at the endings that have at least `min_uses`, and starts a set only if it would
 // save `payback` times its own size. Early rounds are choosy, to leave words for the common sets.
@@ -38,6 +39,8 @@ type Learner {
 
 // Returns a layout of exactly these words, which have to be sorted and distinct.
 pub fn learn(words: [Str]) -> Layout {
+  claim is_in_order(stems_of(result.entries))
+
   found = forks.find(words)
   var learner = Learner {
     words,
@@ -136,6 +139,8 @@ fn Learner.adopt(edit self, group: Group, round: Round) {
 
 // The sets with the most stems get the lowest numbers, which take the fewest bytes.
 fn Learner.finish(take self) -> Layout {
+  claim is_in_order(stems_of(result.entries))
+
   var sets = layout.built_in_sets(), entries = List<Entry>()
   for set in @sets.entry_list().sorted_by(set => -set.value.size) {
     for fork in set.value {

@@ -4,6 +4,7 @@ import ./dictionary
 import ./layout
 import ./learning
 import ./pruning
+import ./removal
 
 // The file opens, and then accepts each of these words and nothing else.
 pub spec fn accepts_just(file: [u8], words: [Str]) -> Bool {
@@ -20,6 +21,10 @@ pub fn pack(words: [Str]) -> List<u8> {
   }
 
   claim accepts_just(result, words)
+  claim any dictionary.encode(contents) returned encoded {
+    encoded == result and removal.every_set_saves(contents)
+  }
+
   claim result.size <= dictionary.encode(layout.plain(words)).size
 
   learned = dictionary.encode(pruning.prune(learning.learn(words), words))
