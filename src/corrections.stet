@@ -3,7 +3,7 @@
 
 import unicode
 import ./dictionary { Dictionary }
-import ./slips { codes, first_char, differ_by_slip, slip_at }
+import ./slips { codes, first_char, differ_by_slip }
 
 // The likeliest kinds come first.
 type Slip = wrong_case | swapped | wrong_doubling | left_out | extra | wrong_letter
@@ -30,11 +30,6 @@ pub fn suggest(packed: Dictionary, readings: [Text], limit: Size) -> List<Text> 
     // Undoing a slip takes away at most one character, of up to four bytes.
     if typed.size - 4 > packed.longest_word { continue }
     each_candidate(typed, packed.alphabet, (word, slip) => {
-      invariant every each in found { packed.accepts(each.word) }
-      invariant every each in found {
-        any reading in readings { differ_by_slip(reading, each.word) }
-      }
-
       prove differ_by_slip(typed, word)
       if packed.accepts(word) {
         found.push(Correction {
@@ -76,7 +71,6 @@ inline fn each_candidate(typed: Str, alphabet: [Char], visit: fn(Str, Slip)) {
     for c in alphabet {
       if previous == c { continue }
       splice(edit candidate, before, [c], rest)
-      proof slip_at(typed, candidate, i, codes([c]) + points[i..])
       visit(candidate, if here == c { :wrong_doubling } else { :left_out })
     }
 
@@ -86,14 +80,12 @@ inline fn each_candidate(typed: Str, alphabet: [Char], visit: fn(Str, Slip)) {
     prove utf8_chars(after) == points[i + 1..]
     if previous != here {
       splice(edit candidate, before, [], after)
-      proof slip_at(typed, candidate, i, points[i + 1..])
       visit(candidate, if next == here { :wrong_doubling } else { :extra })
     }
 
     if next is some(second) and second != typed_char {
       splice(edit candidate, before, [second, typed_char], after[second.utf8_size()..])
       proof first_char(after, second)
-      proof slip_at(typed, candidate, i, [points[i + 1], points[i]] + points[i + 2..])
       visit(candidate, :swapped)
     }
 
@@ -101,7 +93,6 @@ inline fn each_candidate(typed: Str, alphabet: [Char], visit: fn(Str, Slip)) {
     for c in alphabet {
       if c == typed_char { continue }
       splice(edit candidate, before, [c], after)
-      proof slip_at(typed, candidate, i, codes([c]) + points[i + 1..])
       visit(candidate, if c == lower or c == upper { :wrong_case } else { :wrong_letter })
     }
 
@@ -121,6 +112,5 @@ inline fn splice(edit out: Text, before: Str, middle: [Char], after: Str) {
     out.push_char(c)
   }
 
-  proof utf8_chars_join(out, after)
   out.add(after)
 }

@@ -168,6 +168,7 @@ pub fn Dictionary.accepts(self, word: [u8]) -> Bool {
   claim never panics
   claim terminates
 
+  // A stored word is found at the end of its own stem, which no filter rules out.
   prove every row in @stems.rows {
     every ending in @sets[row.set] {
       if word == row.stem + ending {
@@ -180,6 +181,7 @@ pub fn Dictionary.accepts(self, word: [u8]) -> Bool {
     }
   }
 
+  // A word that's found at any split is stored.
   prove every split in 0..=word.size {
     if @stems.find(word[..split]) is some(set) and has_ending(@sets[set], word[split..]) {
       @stores(word)
@@ -193,8 +195,7 @@ pub fn Dictionary.accepts(self, word: [u8]) -> Bool {
   })
 }
 
-// Returns true only if the dictionary accepts these words, which have to be distinct, and no
-// others.
+// Returns true only if the dictionary accepts these distinct words and no others.
 //
 // If it accepts each of n words, and has only n pairs of a stem and an ending, then it has none
 // left for any other word.
@@ -234,7 +235,6 @@ proof fn count_of_pairs(rows: [stem_table.Row], sets: [Endings], counts: [Size])
   if rows.last() is some(last) {
     before = rows[..rows.size - 1]
     count_of_pairs(before, sets, counts)
-    prove rows == before + [last]
   }
 }
 

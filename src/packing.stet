@@ -20,7 +20,10 @@ pub fn pack(words: [Str]) -> List<u8> {
     every i in 0..j { words[i] < words[j] }
   }
 
+  // This one holds because the file is checked below, and `pack` panics if it's wrong.
   claim accepts_just(result, words)
+
+  // Each set in the file saves bytes, and together they don't lose any.
   claim any dictionary.encode(contents) returned encoded {
     encoded == result and removal.every_set_saves(contents)
   }

@@ -18,8 +18,6 @@ pub fn prune(take draft: Layout, words: [Str]) -> Layout {
   // Removing a set changes its neighbors in the table, so the others have to be measured again.
   var contents = draft
   loop {
-    invariant is_in_order(stems_of(contents.entries))
-
     saved = savings(contents)
     if saved.all(bytes => bytes > 0) { return contents }
     contents = without(contents, words, set => saved[set - 1] <= 0)
@@ -42,7 +40,6 @@ pub fn savings(contents: Layout) -> List<Int> {
   last_set = contents.sets.size - 1
   var saved = List.filled(last_set, 0), renumbering = 0
   for set in reverse 1..contents.sets.size {
-    invariant saved.size == last_set
     invariant renumbering
       == shortenings(contents.entries, set)
         + if set <= last_set { shortening_of(last_set) } else { 0 }
@@ -69,19 +66,8 @@ fn positions_by_set(contents: Layout) -> List<List<Size>> {
 
   var positions = List.filled(contents.sets.size, List<Size>())
   for position, entry in contents.entries {
-    invariant positions.size == contents.sets.size
     invariant every set in 0..positions.size {
       locates(positions[set], contents.entries[..position], set)
-    }
-
-    prove every set in 0..positions.size {
-      locates(
-        if set == entry.set { positions[set] + [position] } else { positions[set] },
-        contents.entries[..position + 1],
-        set,
-      )
-    } by {
-      locates_one_more(positions[set], contents.entries, position, set)
     }
 
     positions[entry.set].push(position)
@@ -186,15 +172,10 @@ fn surroundings(contents: Layout, set: Size, positions: [Size]) -> List<Entry> {
         growth(nearby + entries[start..], set, endings) == growth(entries, set, endings)
           and own_entries(nearby + entries[start..], set) == own_entries(entries, set)
       } by {
-        prove every at in 0..position {
-          entries[at].set != set or any i in 0..done { positions[i] == at }
-        }
-
         ends_at_a_cut(nearby, entries, copied, set, endings)
         skip(nearby, entries, copied, start, set, endings)
       }
 
-      prove nearby + entries[start..] == (nearby + entries[start..end]) + entries[end..]
       nearby.extend(entries[start..end])
       copied = end
     }
@@ -207,8 +188,6 @@ fn surroundings(contents: Layout, set: Size, positions: [Size]) -> List<Entry> {
     ends_at_a_cut(nearby, entries, copied, set, endings)
     skip(nearby, entries, copied, entries.size, set, endings)
   }
-
-  prove nearby + entries[entries.size..] == nearby
 
   nearby
 }

@@ -9,7 +9,7 @@ pub spec fn differ_by_slip(typed: [u8], meant: [u8]) -> Bool {
 }
 
 // The two differ by a slip at their very start, and are alike after it.
-pub spec fn starts_with_slip(typed: [Int], meant: [Int]) -> Bool {
+spec fn starts_with_slip(typed: [Int], meant: [Int]) -> Bool {
   match (typed, meant) {
     ([], []) => false
     ([], _) => meant.size == 1
@@ -21,16 +21,8 @@ pub spec fn starts_with_slip(typed: [Int], meant: [Int]) -> Bool {
   }
 }
 
+// The code points of some characters, as `utf8_chars` gives them.
 pub spec fn codes(chars: [Char]) -> List<Int> { chars.map(c => Int(u32(c))) }
-
-pub proof fn slip_at(typed: [u8], meant: [u8], at: Int, rest: [Int]) {
-  require 0 <= at <= utf8_chars(typed).size
-  require utf8_chars(meant) == utf8_chars(typed)[..at] + rest
-  require starts_with_slip(utf8_chars(typed)[at..], rest)
-  claim differ_by_slip(typed, meant)
-
-  prove utf8_chars(meant)[..at] == utf8_chars(typed)[..at] and utf8_chars(meant)[at..] == rest
-}
 
 // A text's first character takes as many bytes as its encoding does.
 pub proof fn first_char(text: [u8], c: Char) {

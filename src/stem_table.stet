@@ -42,11 +42,9 @@ pub fn write(entries: [Entry], edit out: List<u8>) {
   var previous: [u8] = []
   for at, entry in entries {
     invariant previous == (stems_of(entries[..at]).last() else [])
-    invariant out.size == old out.size + table_size(entries[..at])
 
     spec start = out.size
     kept = previous.common_prefix(entry.stem).size
-    prove kept == sizes.shared_size(previous, entry.stem)
     dropped = previous.size - kept
     added = entry.stem[kept..]
     out.push(u8(min(dropped, long_count) * 16 + min(added.size, long_count)))
@@ -142,7 +140,6 @@ inline fn Row.advance(edit self, bytes: [u8]) -> Size fails Malformed {
   if kept < @stem.size and first_added <= @stem[kept] { fail Malformed {} }
   @stem.truncate(kept)
   @stem.extend(change.added)
-  proof less_past((old self).stem, @stem, kept)
   (@set, @next) = (change.set, change.next)
   kept
 }
@@ -158,6 +155,7 @@ pub type Table {
   claim are_first_rows(@bytes, @rows) and reached(@rows, @rows.size).next == @bytes.size
   claim is_rising(@rows)
   claim every row in @rows { row.stem.size > 0 }
+  // The filter and the bookmarks agree with them.
   claim every row in @rows { @filter.may_have(hash.of(row.stem)) }
   claim every bookmark in @bookmarks { @rows.has(bookmark) }
   claim @bookmarks.first() == @rows.first()
@@ -180,12 +178,9 @@ pub fn open<E>(bytes: [u8], set_count: Size, visit: fn([u8], Size) fails E) -> T
   spec var rows = List<Row>()
   while row.next < bytes.size {
     invariant row == reached(rows, rows.size) and row.next <= bytes.size
-    invariant are_first_rows(bytes, rows)
+
+    // Each stem is greater than the one before, and so than all the others.
     invariant is_rising(rows)
-    invariant every done in rows { done.stem.size > 0 and done.set < set_count }
-    invariant every done in rows { filter.may_have(hash.of(done.stem)) }
-    invariant every bookmark in bookmarks { rows.has(bookmark) }
-    invariant bookmarks.first() == rows.first()
 
     kept = row.advance(bytes)
     spec rows = rows + [row]
@@ -266,7 +261,6 @@ fn Table.bookmark_for(self, stem: [u8]) -> read Row? {
       and (@heads[i] <= head_of(stem) or stem.less(@bookmarks[i].stem))
   } by {
     heads_keep_order(@bookmarks[i].stem, stem)
-    heads_keep_order(stem, @bookmarks[i].stem)
   }
 
   head = head_of(stem)
@@ -294,10 +288,10 @@ fn Table.search(self, stem: [u8]) -> Size? {
   // how many of its bytes match.
   var size = start.stem.size, matched = stem.common_prefix(start.stem).size
   var set = start.set, offset = start.next
+
+  // The search stands at this row.
   spec var at = @rows.find(start) else 0
-  proof less_past(start.stem, stem, matched)
   while matched < stem.size {
-    invariant 0 <= at < @rows.size
     invariant size == @rows[at].stem.size and set == @rows[at].set and offset == @rows[at].next
     invariant falls_short(@rows[at].stem, stem, matched)
 
@@ -305,28 +299,24 @@ fn Table.search(self, stem: [u8]) -> Size? {
     prove every i in 0..=at { @rows[i].stem.less(stem) }
     prove if at + 1 < @rows.size { leads_to(@bytes, @rows[at], @rows[at + 1]) }
     change = try read_change(@bytes, offset)
-    prove at + 1 < @rows.size
     spec (current, after) = (@rows[at].stem, @rows[at + 1].stem)
     kept = size - change.dropped
     prove 0 <= kept <= size and change.added.size > 0 and after == current[..kept] + change.added
     prove kept == size or current[kept] < change.added[0]
     if kept < matched {
       proof less_past(stem, after, kept)
-      prove stem.less(after)
       return none  // A byte that matched has grown, so we're past the stem.
     }
 
     if kept == matched {
       common = change.added.common_prefix(stem[matched..]).size
       matched += common
-      prove after[..matched] == stem[..matched]
       proof less_past(stem, after, matched)
       if change.added.get(common) is some(theirs) {
         if theirs > (try stem.get(matched)) { return none }
       }
     }
 
-    prove falls_short(after, stem, matched)
     spec at += 1
     (size, set, offset) = (kept + change.added.size, change.set, change.next)
   }

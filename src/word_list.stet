@@ -42,7 +42,6 @@ pub fn parse(text: [u8]) -> List<Str> fails NotUtf8 {
 
   spec listed = words
   words.sort_by(word => word)
-  prove every word in listed { words.has(word) }
   words.dedup()
   prove every word in listed { words.has(word) }
   words

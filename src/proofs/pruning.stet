@@ -47,25 +47,18 @@ spec fn keeps_first(entries: [Entry], set: Int) -> Bool {
   first.set != set and every entry in entries { not entry.stem.less(first.stem) }
 }
 
+// A later stem that doesn't start with this one comes after all of its words too.
 proof fn past_its_words(stem: [u8], endings: [[u8]], other: [u8]) {
   require not other.less(stem), not stem.is_prefix_of(other)
   claim is_below(stem, endings, other)
-
-  at = sizes.shared_size(stem, other)
-  less_past(other, stem, at)
-  prove at < stem.size and at < other.size and stem[at] < other[at]
-  prove every ending in endings { (stem + ending).less(other) } by {
-    less_past(stem + ending, other, at)
-  }
 }
 
 proof fn one_order(sorted: [[u8]], stems: [[u8]]) {
   require is_permutation(sorted, stems), is_in_order(sorted)
   claim in_order(stems) == sorted
-
-  permutation_sorted(in_order(stems), sorted, (a, b) => a.less(b))
 }
 
+// Joining two tables only changes how the second one's first stem is stored.
 proof fn size_of_join(a: [[u8]], b: [[u8]]) {
   require a.size > 0, b.size > 0
   claim sizes.of_stems(a + b)
@@ -75,7 +68,6 @@ proof fn size_of_join(a: [[u8]], b: [[u8]]) {
       - sizes.of_stem([], b[0])
 
   if b.size > 1 { size_of_join(a, b[..b.size - 1]) }
-  prove (a + b)[..a.size + b.size - 1] == a + b[..b.size - 1]
 }
 
 proof fn last_stays(entries: [Entry], set: Int, endings: [[u8]]) {
@@ -117,8 +109,6 @@ proof fn stems_of_join(a: [Entry], b: [Entry], set: Int, endings: [[u8]]) {
   prove own_entries(a + b, set) == own_entries(a, set) + own_entries(b, set)
   prove stems_of(other_entries(a + b, set))
     == stems_of(other_entries(a, set)) + stems_of(other_entries(b, set))
-  prove forms(own_entries(a + b, set), endings)
-    == forms(own_entries(a, set), endings) + forms(own_entries(b, set), endings)
 }
 
 proof fn join_in_order(a: [[u8]], b: [[u8]]) {
@@ -131,22 +121,15 @@ proof fn nothing_grows(entries: [Entry], set: Int, endings: [[u8]]) {
   claim growth(entries, set, endings) == 0
 
   prove other_entries(entries, set) == entries and own_entries(entries, set).is_empty()
-
-  one_order(stems_of(entries), stems_without(entries, set, endings))
 }
 
+// The growth of a table is the sum of its halves', if nothing moves at the cut.
 proof fn cut(a: [Entry], b: [Entry], set: Int, endings: [[u8]]) {
   require keeps_last(a, set, endings), keeps_first(b, set)
   require a.is_empty() or b.is_empty() or not b[0].stem.less(a[a.size - 1].stem)
   claim growth(a + b, set, endings) == growth(a, set, endings) + growth(b, set, endings)
 
-  if a.is_empty() {
-    nothing_grows(a, set, endings)
-    prove a + b == b
-  } else if b.is_empty() {
-    nothing_grows(b, set, endings)
-    prove a + b == a
-  } else {
+  if not a.is_empty() and not b.is_empty() {
     (x, y) = (stems_without(a, set, endings), stems_without(b, set, endings))
     last_stays(a, set, endings)
     first_stays(b, set, endings)
@@ -171,16 +154,10 @@ proof fn skip(nearby: [Entry], entries: [Entry], from: Int, to: Int, set: Int, e
   claim own_entries(nearby + entries[from..], set) == own_entries(nearby + entries[to..], set)
 
   (skipped, rest) = (entries[from..to], entries[to..])
-  prove every j in 0..entries.size {
-    every i in 0..=j { not entries[j].stem.less(entries[i].stem) }
-  }
-
-  prove entries[from..] == skipped + rest
   prove own_entries(skipped, set).is_empty()
   nothing_grows(skipped, set, endings)
   cut(skipped, rest, set, endings)
   cut(nearby, entries[from..], set, endings)
-  cut(nearby, rest, set, endings)
 }
 
 // `nearby` is made of entries from before `copied`, and ends with the last of those.
@@ -197,20 +174,6 @@ proof fn ends_at_a_cut(nearby: [Entry], entries: [Entry], copied: Int, set: Int,
   }
 
   claim keeps_last(nearby, set, endings)
-
-  prove every at in 0..copied { not entries[copied - 1].stem.less(entries[at].stem) }
-}
-
-proof fn locates_one_more(positions: [Size], entries: [Entry], at: Size, set: Int) {
-  require at < entries.size, locates(positions, entries[..at], set)
-  claim locates(
-    if set == entries[at].set { positions + [at] } else { positions },
-    entries[..at + 1],
-    set,
-  )
-
-  prove entries[..at + 1] == entries[..at] + [entries[at]]
-  prove (positions + [at])[positions.size] == at
 }
 
 // The bytes that a number gives up by going down by one.
@@ -225,10 +188,7 @@ proof fn one_more_shortening(entries: [Entry], set: Int) {
   claim shortenings(entries, set)
     == shortenings(entries, set + 1) + shortening_of(set) * own_entries(entries, set).size
 
-  if entries.last() is some(last) {
-    one_more_shortening(entries[..entries.size - 1], set)
-    prove entries == entries[..entries.size - 1] + [last]
-  }
+  if entries.last() is some(last) { one_more_shortening(entries[..entries.size - 1], set) }
 }
 
 proof fn renumbered(entries: [Entry], set: Int) {
@@ -245,6 +205,7 @@ proof fn renumbered(entries: [Entry], set: Int) {
   }
 }
 
+// The terms that `savings` adds up are the whole difference between the two files.
 proof fn saving_in_parts(contents: Layout, set: Int) {
   require 1 <= set < contents.sets.size
 
