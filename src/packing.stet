@@ -16,6 +16,7 @@ pub spec fn accepts_just(file: [u8], words: [Str]) -> Bool {
 }
 
 pub fn pack(words: [Str]) -> List<u8> {
+  proved require every word in words { not word.is_empty() }
   proved require every j in 0..words.size {
     every i in 0..j { words[i] < words[j] }
   }
