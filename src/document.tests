@@ -27,6 +27,21 @@ test "an accent stays with its letter, and isn't a word by itself" {
   expect unknown("e\u{301}te\u{301} ❤\u{fe0f} ❤\u{fe0f}you") == "e\u{301}te\u{301}@1 you@12"
 }
 
+test "a letter of any kind makes a word, in any script" {
+  letter = each("a", "Ж", "ǅ", "ー", "한", "א")
+  expect unknown("({letter}) 1{letter}{letter}") == "{letter}@2 1{letter}{letter}@5"
+}
+
+test "every kind of accent, joiner and digit stays inside its word" {
+  inner = each("\u{301}", "\u{93e}", "\u{20dd}", "\u{200c}", "\u{200d}", "’", "٣")
+  expect unknown("क{inner}म x") == "क{inner}म@1 x@5"
+}
+
+test "every kind of blank and long dash ends a run" {
+  blank = each(" ", "\t", "\r", "\u{a0}", "\u{3000}", "\u{2028}", "\u{2029}", "–", "—")
+  expect unknown("teh{blank}e-mail{blank}teh", known: "e-mail") == "teh@1 teh@12"
+}
+
 test "a listed word may have punctuation in it or around it" {
   known = "e-mail etc. C++ 'tis a.m. well known"
   expect unknown("(e-mail), etc., C++; \"'tis a.m.\" well-known e-mail—well", known) == ""
