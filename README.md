@@ -38,22 +38,33 @@ src/dictionary.stet and src/stem_table.stet.
 ## What's proved, checked and tested
 
 **Proved**
-- Every correction is a word that the dictionary accepts.
-- A word is accepted only if the table's search finds a stem for it, and the rest of the word is in
-  that stem's set. The search itself is only tested.
+- A dictionary accepts just the words that it stores: each of its stems, with each ending of that
+  stem's set. So the search never finds a stem that isn't in the table, and the filters and the index
+  of endings never rule out a stored word. Looking up a word always ends, and never crashes.
 - The words that get packed are just the list's lines that aren't blank, without the spaces around
-  them.
-- Opening a file as a dictionary never crashes, whatever its bytes, unless memory runs out.
+  them. Cutting the list into lines is only tested.
+- Each set in a packed file saves bytes: the file would be larger with that set removed and its words
+  stored whole. src/removal.stet defines that size, apart from the code that chooses the sets.
 - A dictionary is never larger than it would be with no sets at all.
+- Every correction, whether new or remembered, is an accepted word that's one slip from what was
+  typed. With `--prose`, it's one slip from a spelling that the word may stand for. That those
+  spellings differ only in capitals and curly apostrophes is only tested.
+- Opening a file as a dictionary never crashes, whatever its bytes, unless memory runs out. A file
+  with the wrong checksum is refused.
+- The program changes files only by `io.save`, which replaces a whole file in one step.
 
 **Checked on every `pack`,** before anything is saved
 - The packed file accepts each word of the list, and has no more pairs of a stem and an ending than
-  the list has words. So it accepts nothing else.
-- Each set saves at least a byte. That the saving is worked out rightly is tested, by packing files
-  with and without each set.
+  the list has words. It's proved that a file which passes accepts the list's words and nothing else,
+  and that no other file is ever saved. If the check failed, `pack` would crash and save nothing. That
+  it passes is only tested.
 
 **Only tested**
-- The corrections are the accepted words that are one slip away, likeliest first.
-- Unknown words are found, at the right line and column, and `--prose` allows what it should.
-- Damaged dictionaries are refused, and a `pack` that fails or loses power leaves the old dictionary
+- Learning finds the sets that a list shares. The proofs would allow it to find none.
+- No correction is missed, and the likeliest come first. The proofs would allow none to be offered.
+- Unknown words are found, and printed with the right line, column and corrections. That includes
+  listed words with punctuation, and what `--prose` allows.
+- `words` and `endings` print what the dictionary holds, and the file has the format that's described.
+- A flipped bit or a cut is noticed, and impossible contents are refused even with the right checksum.
+- `pack` refuses to overwrite its list, and one that fails or loses power leaves the old dictionary
   or the new one.
