@@ -117,6 +117,14 @@ test "a pack that's refused changes nothing" with scenarios {
   })
 }
 
+test "a list that comes through a pipe isn't overwritten" with scenarios {
+  with_tool(() => {
+    expect run_command("pack - -o list", input: list)
+      == refusal("list: this isn't a packed dictionary, so it won't be replaced")
+    expect read_file("list") == list
+  })
+}
+
 test "a file that isn't a whole dictionary is refused" with scenarios {
   with_tool(() => {
     expect run_command("words list") == refusal("list: this isn't a packed dictionary")

@@ -28,6 +28,8 @@ cp list kept
 expect_exit 2 "$PROGRAM" pack - -o list < list
 expect_text err 'would overwrite the word list'
 cmp list kept
+grep -v talk list | expect_exit 2 "$PROGRAM" pack - -o list
+cmp list kept
 expect_exit 0 "$PROGRAM" pack - -o redirected < list
 cmp dict redirected
 cat list | "$PROGRAM" pack - -o redirected > out
