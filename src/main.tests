@@ -125,6 +125,28 @@ test "a list that comes through a pipe isn't overwritten" with scenarios {
   })
 }
 
+test "pack never replaces someone's text, wherever its words come from" (rest: List<u8>)
+    with scenarios {
+  // A list needn't be UTF-8 before it's piped in, and its first word may be the dictionary's mark.
+  kept = concat([each("a", "\n", "STEM\n", "STEM\t", "STEMS"), rest])
+  source = each("-", "other")
+  with_tool(() => {
+    write_file("mine", kept)
+    expect run_command("pack {source} -o mine", input: "a\n").exit_code == 2
+    expect read_file_bytes("mine") == kept
+  })
+}
+
+test "pack replaces an empty file, and a dictionary that's damaged or of another version"
+    with scenarios {
+  with_tool(() => {
+    whole = read_file_bytes("dict") else panic("it was packed")
+    write_file("dict", each([], whole, copy whole[..5], concat(["STEM", [2], whole[5..]])))
+    expect run_command("pack other -o dict").exit_code == 0
+    expect run_command("words dict") == CommandResult { stdout: "a\n" }
+  })
+}
+
 test "a file that isn't a whole dictionary is refused" with scenarios {
   with_tool(() => {
     expect run_command("words list") == refusal("list: this isn't a packed dictionary")
