@@ -20,7 +20,8 @@
 ## Other rules
 - A list may be in any order. Blank lines, repeats, spaces around a word and a byte order mark are
   ignored, and a line that isn't UTF-8 stops the `pack`.
-- `pack` refuses to save over its own list, whether that was named or given by `< file`.
+- `pack` replaces only a dictionary, which may be damaged after its first five bytes, or an empty
+  file. So it can't overwrite its own list, even one that came through a pipe.
 - Words are compared by their characters, with no normalization, so "é" isn't "e" and an accent.
 - A set has at least two endings and two stems. An ending is at most 32 bytes, and a word may be any
   length.

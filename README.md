@@ -66,5 +66,5 @@ src/dictionary.stet and src/stem_table.stet.
   listed words with punctuation, and what `--prose` allows.
 - `words` and `endings` print what the dictionary holds, and the file has the format that's described.
 - A flipped bit or a cut is noticed, and impossible contents are refused even with the right checksum.
-- `pack` refuses to overwrite its list, and one that fails or loses power leaves the old dictionary
-  or the new one.
+- `pack` refuses to overwrite its list, or any other file that isn't a dictionary. One that fails or
+  loses power leaves the old dictionary or the new one.

@@ -19,6 +19,7 @@ import ./utf8
 const magic = "STEM"
 const version = 1
 const checksum_size = 4
+pub const header_size = magic.size + 1
 
 pub table Unreadable | message: LogLine {
   not_a_dictionary   | "this isn't a packed dictionary"
@@ -130,11 +131,17 @@ fn add_chars(bytes: [u8], edit alphabet: Set<Char>) {
   for c in text.chars { alphabet.add(c) }
 }
 
+// Returns true if a file starts as a dictionary of any version does, even a damaged one. Versions
+// stay below the tab, so that a list whose first word is "STEM" doesn't.
+pub fn has_header(file: [u8]) -> Bool {
+  file.size >= header_size and file.starts_with(magic) and file[magic.size] < '\t'
+}
+
 // Returns what's between the version and the checksum.
 fn checked_body(file: [u8]) -> [u8] fails Unreadable {
   if not file.starts_with(magic) { fail :not_a_dictionary }
   end = file.size - checksum_size
-  body = file.slice(magic.size + 1, end) else fail :damaged
+  body = file.slice(header_size, end) else fail :damaged
   if file[magic.size] != version { fail :unknown_version }
   if file.load_le32(end) != crc.crc32(0, file[..end]) { fail :damaged }
   body

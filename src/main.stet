@@ -18,6 +18,9 @@ claim before io.save(_, saved, _) {
   }
 }
 
+// It's only saved where nothing else would be lost.
+claim before io.save(path, _, _) { is_replaceable(path) returned true }
+
 claim never uses files except [files.read, io.save]
 
 // A spelling checker that packs a word list as stems and shared sets of endings.
@@ -56,11 +59,25 @@ fn open_list(list: cli.FileOrDash, out: cli.File) -> io.Reader {
   file.into_reader()
 }
 
+// A pipe hides which file a list came from, so any file that isn't a dictionary could be the list.
+fn is_replaceable(path: Path) -> Bool {
+  target = io.stat(path) else return true
+  if target.kind != :file or target.size == 0 { return true }
+  header = io.open(path).read_exact(0, dictionary.header_size) else return false
+  dictionary.has_header(header)
+}
+
 fn pack(list: cli.FileOrDash, out: cli.File) -> u8 {
   text = open_list(list, out).read_all()
   words = word_list.parse(text) catch e { fail BadFile { name: list.text(), problem: "{e}" } }
   file = packing.pack(words)
-  io.save(out.path(), file)
+  path = out.path()
+  if not is_replaceable(path) {
+    problem = "this isn't a packed dictionary, so it won't be replaced"
+    fail BadFile { name: out.text(), problem }
+  }
+
+  io.save(path, file)
   Console.print(
     "packed {words.size.with_noun("word", "words")} from {text.size} bytes into {file.size}"
   )
