@@ -35,6 +35,10 @@ cmp dict redirected
 cat list | "$PROGRAM" pack - -o redirected > out
 cmp dict redirected
 
+# A dictionary that's sent down a pipe arrives with nothing added.
+"$PROGRAM" pack list -o /dev/stdout 2> err | cat > piped
+cmp dict piped
+
 expect_exit 2 "$PROGRAM" words missing
 expect_text err 'no such file or folder'
 
