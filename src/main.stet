@@ -68,6 +68,9 @@ fn is_replaceable(path: Path) -> Bool {
 }
 
 fn pack(list: cli.FileOrDash, out: cli.File) -> u8 {
+  // The dictionary may be going to /dev/stdout, where anything printed would damage it.
+  claim never uses Stdout
+
   text = open_list(list, out).read_all()
   words = word_list.parse(text) catch e { fail BadFile { name: list.text(), problem: "{e}" } }
   file = packing.pack(words)
