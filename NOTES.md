@@ -22,6 +22,7 @@
   ignored, and a line that isn't UTF-8 stops the `pack`.
 - `pack` replaces only a dictionary, which may be damaged after its first five bytes, or an empty
   file. So it can't overwrite its own list, even one that came through a pipe.
+- `pack` prints its summary to standard error, so that `-o /dev/stdout` gives just the dictionary.
 - Words are compared by their characters, with no normalization, so "é" isn't "e" and an accent.
 - A set has at least two endings and two stems. An ending is at most 32 bytes, and a word may be any
   length.

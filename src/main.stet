@@ -81,7 +81,7 @@ fn pack(list: cli.FileOrDash, out: cli.File) -> u8 {
   }
 
   io.save(path, file)
-  Console.print(
+  io.print_error(
     "packed {words.size.with_noun("word", "words")} from {text.size} bytes into {file.size}"
   )
 

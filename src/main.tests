@@ -36,7 +36,7 @@ test "a packed list gives back its words" with scenarios {
   with_tool(() => {
     expect run_command("words dict").stdout.lines().sorted() == list.lines().sorted()
     expect run_command("pack - -o small", input: "b\na\nb\n")
-      == CommandResult { stdout: "packed 2 words from 6 bytes into 16\n" }
+      == CommandResult { stderr: "packed 2 words from 6 bytes into 16\n" }
     expect run_command("words small") == CommandResult { stdout: "a\nb\n" }
   })
 }
