@@ -41,6 +41,15 @@ test "a packed list gives back its words" with scenarios {
   })
 }
 
+test "a word is accepted after a byte order mark or before a wide space" with scenarios {
+  with_tool(() => {
+    joined = "\u{feff}walk\u{a0}\n" + "\u{feff}talk\n\u{3000}go\n"
+    expect run_command("pack - -o joined", input: joined).exit_code == 0
+    expect run_command("check joined", input: "walk talk go") == CommandResult {}
+    expect run_command("check dict --lines", input: joined) == CommandResult {}
+  })
+}
+
 test "endings shows what was learned" with scenarios {
   with_tool(() => {
     expect run_command("endings dict")
