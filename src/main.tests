@@ -50,6 +50,31 @@ test "a word is accepted after a byte order mark or before a wide space" with sc
   })
 }
 
+// Each of Unicode's spaces that doesn't end a line, and the byte order mark.
+const paddings = (
+  " \t\u{b}\u{c}\r\u{85}\u{a0}\u{1680}\u{2000}\u{2001}\u{2002}\u{2003}\u{2004}"
+    + "\u{2005}\u{2006}\u{2007}\u{2008}\u{2009}\u{200a}\u{2028}\u{2029}\u{202f}\u{205f}\u{3000}"
+    + "\u{feff}"
+).char_list()
+
+fn padding(picks: [u8]) -> Text {
+  picks.map(pick => "{paddings[Int(pick) % paddings.size]}").join("")
+}
+
+test "no spaces around a word count, in a list or with --lines" (before: List<u8>, after: List<u8>)
+    with scenarios {
+  (left, right) = (padding(before), padding(after))
+  word = each("a", "¡à\u{a0}la!")
+  text = "\n{left}{word}{right}\n{right}\n"
+  with_tool(() => {
+    expect run_command("pack - -o padded", input: text).exit_code == 0
+    expect run_command("words padded").stdout == "{word}\n"
+    expect run_command("check padded --lines", input: text) == CommandResult {}
+    expect run_command("check dict --lines", input: text).stdout
+      == "-:2:{before.size + 1}: {word}\n"
+  })
+}
+
 test "endings shows what was learned" with scenarios {
   with_tool(() => {
     expect run_command("endings dict")
