@@ -18,8 +18,9 @@
 6. A damaged dictionary is refused, and a failed `pack` never costs me my list or my old dictionary.
 
 ## Other rules
-- A list may be in any order. Blank lines, repeats, spaces around a word and a byte order mark are
-  ignored, and a line that isn't UTF-8 stops the `pack`.
+- A list may be in any order. Blank lines and repeats are ignored, and a line that isn't UTF-8 stops
+  the `pack`.
+- In a list, and with `--lines`, spaces of any kind and byte order marks around a word are ignored.
 - `pack` replaces only a dictionary, which may be damaged after its first five bytes, or an empty
   file. So it can't overwrite its own list, even one that came through a pipe.
 - `pack` prints its summary to standard error, so that `-o /dev/stdout` gives just the dictionary.

@@ -1,11 +1,13 @@
 // Checks the lines of a document against a dictionary, in the way that the user asked for.
 
 import cli
+import unicode
 import ./corrections
 import ./dictionary { Dictionary }
 import ./document
 import ./prose
 import ./slips { differ_by_slip }
+import ./word_list
 
 pub data Options {
   prose: Bool = false,    // let capitals and curly apostrophes stand for plain ones
@@ -43,10 +45,10 @@ pub fn Checker.new(packed: read Dictionary, options: Options) -> Checker {
 pub fn Checker.check_line<E>(edit self, line: Str, report: fn(Str, Int, [Text]) fails E) fails E {
   (packed, options) = (@packed, @options)
   if options.lines {
-    word = line.trim()
-    column = line.size - line.trim_start().size + 1
+    word = word_list.word_on(line)
     if not word.is_empty() and not knows(packed, options, word) {
-      report(word, column, @corrections(word))
+      indent = unicode.split_prefix_where(line, word_list.is_padding).0
+      report(word, indent.char_count() + 1, @corrections(word))
     }
   } else {
     document.each_unknown(

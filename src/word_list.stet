@@ -2,13 +2,21 @@
 
 must not panic
 
-const byte_order_mark = "\u{feff}"
+import unicode
+
+const byte_order_mark = '\u{feff}'
 
 pub data NotUtf8 { line_number: Int }
 
 NotUtf8 is Shown {
   fn text(self) -> LogLine { "line {@line_number} isn't UTF-8" }
 }
+
+// A list that's joined from several files may have a byte order mark on any line.
+pub fn is_padding(c: Char) -> Bool { c.is_space() or c == byte_order_mark }
+
+// Returns the word on a line, which is empty if the line is blank.
+pub fn word_on(line: Str) -> Str { unicode.trim_where(line, is_padding) }
 
 // Returns each word once, in the order of their bytes.
 pub fn parse(text: [u8]) -> List<Str> fails NotUtf8 {
@@ -18,25 +26,26 @@ pub fn parse(text: [u8]) -> List<Str> fails NotUtf8 {
 
   // Every line that isn't blank is a word, and nothing else is.
   claim if succeeds {
-    every line in lines_of(text) {
-      line.trim().is_empty() or any word in result { word.bytes == line.trim() }
+    every bytes in text.lines() {
+      bytes.utf8() is some(line) and (word_on(line).is_empty() or result.has(word_on(line)))
     }
   }
 
   claim if succeeds {
     every word in result {
-      not word.is_empty() and any line in lines_of(text) { word.bytes == line.trim() }
+      not word.is_empty()
+        and any bytes in text.lines() { bytes.utf8() is some(line) and word == word_on(line) }
     }
   }
 
   var words = List<Str>()
-  lines = lines_of(text)
-  for index, line in lines {
+  lines = text.lines()
+  for index, bytes in lines {
     invariant every done in lines[..index] {
-      done.trim().is_empty() or any word in words { word.bytes == done.trim() }
+      done.utf8() is some(line) and (word_on(line).is_empty() or words.has(word_on(line)))
     }
 
-    word = line.trim().utf8() else fail NotUtf8 { line_number: index + 1 }
+    word = word_on(bytes.utf8() else fail NotUtf8 { line_number: index + 1 })
     if not word.is_empty() { words.push(word) }
   }
 
@@ -46,5 +55,3 @@ pub fn parse(text: [u8]) -> List<Str> fails NotUtf8 {
   prove every word in listed { words.has(word) }
   words
 }
-
-fn lines_of(text: [u8]) -> List<[u8]> { (text.strip_prefix(byte_order_mark) else text).lines() }
