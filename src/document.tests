@@ -48,6 +48,11 @@ test "a listed word may have punctuation in it or around it" {
   expect unknown("e-mial etc C+ tis well-knwon", known) == "e@1 mial@3 etc@8 C@12 tis@15 knwon@24"
 }
 
+test "a listed word may have a long dash in it" {
+  expect unknown("a (Bose–Einstein) gas", known: "a Bose–Einstein gas") == ""
+  expect unknown("Bose–Einstien", known: "Bose–Einstein") == "Bose@1 Einstien@6"
+}
+
 test "a listed word may have two marks at each end, and no more" {
   mark = each("+", "'", "«", "🙂")
   (before, after) = (each(0..=3), each(0..=3))
