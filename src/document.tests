@@ -53,6 +53,16 @@ test "a listed word may have a long dash in it" {
   expect unknown("Bose–Einstien", known: "Bose–Einstein") == "Bose@1 Einstien@6"
 }
 
+test "a listed word passes by itself, whatever is in it apart from spaces" {
+  for code in 0..0x11000 {
+    c = Char.of(u32(code)) else continue
+    if c.is_space() { continue }
+    for listed in ["a{c}b", "{c}a", "a{c}", "a{c}{c}b-c"] {
+      expect unknown("teh ({listed}), teh", known: listed) == "teh@1 teh@{listed.char_count() + 9}"
+    }
+  }
+}
+
 test "a listed word may have two marks at each end, and no more" {
   mark = each("+", "'", "«", "🙂")
   (before, after) = (each(0..=3), each(0..=3))
