@@ -30,8 +30,9 @@
 - In a document, a word is a run of letters and digits, which may have accents and apostrophes inside
   it. One with no letter is skipped. The parts of "well-known" are checked separately.
 - A listed word with punctuation, such as "e-mail", "etc." or "C++", passes if it's the only word
-  between two blanks or long dashes, and has at most two marks at each end. One with a space in it can
-  only be matched with `--lines`.
+  between two blanks or long dashes, and has at most two marks at each end. One with a long dash in
+  it has to be the only word between two blanks, and one with a space in it can only be matched with
+  `--lines`.
 - Lines and columns count from 1, and a column counts Unicode characters. Standard input is named `-`.
 - A slip is one character that's left out, added or changed, or two neighbors that are swapped.
 - Corrections come in this order: wrong case, swapped, wrongly doubled or not doubled, left out,

@@ -2,7 +2,8 @@
 //
 // A word is a run of letters and digits, which may have accents and apostrophes inside it. A list
 // may also have entries such as "e-mail", "etc." or "C++", so before a word is reported, the whole
-// run of text between blanks that it's in gets a chance.
+// run of text between blanks that it's in gets a chance. A long dash may be in such an entry, as in
+// "Bose–Einstein", or may stand between two words, so the run is tried both ways.
 
 import unicode
 import ./utf8
@@ -11,11 +12,12 @@ import ./utf8
 const max_outer_marks = 2
 
 // An accent belongs to the character before it, and a joiner counts only inside a word.
-type Kind = letter | digit | accent | joiner | blank | other
+type Kind = letter | digit | accent | joiner | blank | dash | other
 
 fn kind_of(c: Char) -> Kind {
   if c is '\'' | '’' | '\u{200c}' | '\u{200d}' { return :joiner }
-  if c is '\t'..='\r' | '–' | '—' { return :blank }
+  if c is '\t'..='\r' { return :blank }
+  if c is '–' | '—' { return :dash }
   match unicode.category(c) {
     :uppercase_letter | :lowercase_letter | :titlecase_letter | :modifier_letter | :other_letter =>
       :letter
@@ -56,7 +58,7 @@ inline fn next_word(line: Str, from: Size) -> (Span, Bool)? {
       :letter => has_letter = true
       :digit | :accent => {}
       :joiner if next < line.size and char_at(line, next).0 is :letter | :digit => {}
-      :joiner | :blank | :other => break
+      :joiner | :blank | :dash | :other => break
     }
 
     end = next
@@ -65,10 +67,18 @@ inline fn next_word(line: Str, from: Size) -> (Span, Bool)? {
   (Span { start, end }, has_letter)
 }
 
-// Returns the run of text between blanks that a word is in.
-fn run_around(line: Str, word: Span) -> Span {
-  before = unicode.split_suffix_where(line[..word.start], c => kind_of(c) != :blank).0
-  after = unicode.split_prefix_where(line[word.end..], c => kind_of(c) != :blank).1
+// What a run of text ends at.
+type Border = blanks | blanks_and_dashes
+
+fn Border.has(self, c: Char) -> Bool {
+  kind = kind_of(c)
+  kind == :blank or (kind == :dash and self == :blanks_and_dashes)
+}
+
+// Returns the run of text that a word is in.
+fn run_around(line: Str, word: Span, border: Border) -> Span {
+  before = unicode.split_suffix_where(line[..word.start], c => not border.has(c)).0
+  after = unicode.split_prefix_where(line[word.end..], c => not border.has(c)).1
   Span { start: before.size, end: line.size - after.size }
 }
 
@@ -95,23 +105,38 @@ fn is_known_run(run: Str, is_known: fn(Str) -> Bool) -> Bool {
   false
 }
 
+// Returns a known run that the word is a part of. `tried_ends` has, for each border, the end of the
+// last run that was tried, so that a long run isn't read again for each of its words.
+fn known_run_around(
+  line: Str,
+  word: Span,
+  is_known: fn(Str) -> Bool,
+  edit tried_ends: [Size; 2],
+) -> Span? {
+  for index, border in Border.all {
+    if word.start < tried_ends[index] { continue }
+    run = run_around(line, word, border)
+    if run == word { break }
+    if is_known_run(line[run.start..run.end], is_known) { return run }
+    tried_ends[index] = run.end
+  }
+
+  none
+}
+
 // Calls `report` with each unknown word and its column, which counts characters from 1.
 pub fn each_unknown<E>(line: Str, is_known: fn(Str) -> Bool, report: fn(Str, Int) fails E) fails E {
   var at: Size = 0
-  var unknown_run_end = 0, counted = 0, column = 1
+  var tried_ends: [Size; 2] = [0, 0]
+  var counted = 0, column = 1
   while next_word(line, at) is some((span, has_letter)) {
     at = span.end
     word = line[span.start..span.end]
     if not has_letter or is_known(word) { continue }
 
-    if span.start >= unknown_run_end {
-      run = run_around(line, span)
-      if run != span and is_known_run(line[run.start..run.end], is_known) {
-        at = run.end
-        continue
-      }
-
-      unknown_run_end = run.end
+    if known_run_around(line, span, is_known, edit tried_ends) is some(run) {
+      at = run.end
+      continue
     }
 
     column += line[counted..span.start].char_count()
