@@ -1,0 +1,26 @@
+#!/bin/sh
+# A word may be any length, so the built program, $PROGRAM, has to correct a huge one quickly.
+set -eu
+export LC_ALL=C
+
+blob() {
+  awk -v seed="$1" 'BEGIN { srand(seed); for (n = 0; n < 300000; n++) printf "%x", rand() * 16 }'
+}
+
+# Checks the file `document`, and compares the report with the file `expected`. That takes a
+# fraction of a second, or else many minutes if the time grows with the square of a word's length.
+expect_report() {
+  code=0
+  timeout 20 "$PROGRAM" check dict document "$@" > report || code=$?
+  [ "$code" = 1 ] || { echo "expected exit code 1, but got $code"; exit 1; }
+  cmp report expected
+}
+
+long=$(blob 1)
+other=$(blob 2)
+printf '%s\n' walk "w$long" "w${long}ed" "w${long}ing" "t$long" "t${long}ed" "t${long}ing" > list
+"$PROGRAM" pack list -o dict
+
+printf '%s\n' "w$other" > document
+printf '%s\n' "document:1:1: w$other" > expected
+expect_report
