@@ -26,6 +26,13 @@ test "the likeliest corrections come first, up to the limit" {
   expect suggested(list, "ton", limit: 0) == ""
 }
 
+test "they come in the same order in a long word" {
+  list = "Ton_ bon_ not_ on_ tan_ to_ tno_ toe_ torn_ tonn_".replace("_", "𝒳".repeat(300))
+  expect suggested(list, "ton" + "𝒳".repeat(300)).replace("𝒳", "")
+    == "Ton tno tonn torn to on tan toe bon"
+  expect suggested(list, "tan" + "𝒳".repeat(each(299, 301))) == "tan" + "𝒳".repeat(300)
+}
+
 test "a form that's only regular isn't offered" {
   list = "jump jumped jumping jumps sing singing sings talk talked talking talks"
   expect suggested(list, "singd") == "sing sings"
@@ -43,5 +50,20 @@ test "the corrections are just the listed words that are one slip away" (
   for typed in near_misses + [spell(pieces.first_items(4))] {
     expect suggest(packed, [typed], words.size).sorted()
       == words.filter(word => is_one_slip(typed, word))
+  }
+}
+
+test "a long beginning changes neither the corrections nor their order" (
+  language: Language,
+  pieces: List<Piece>,
+) {
+  words = language.words()
+  list = words.map(word => "_{word}").join(" ")
+  near_misses =
+    words.last_items(2).flat_map(word => ["{word}s", "é{word}", word.replace("in", "ni")])
+  start = "_".repeat(1020)
+  for typed in near_misses + [spell(pieces.first_items(4))] {
+    expect suggested(list.replace("_", start), start + typed, words.size)
+      == suggested(list, "_{typed}", words.size).replace("_", start)
   }
 }

@@ -24,3 +24,14 @@ printf '%s\n' walk "w$long" "w${long}ed" "w${long}ing" "t$long" "t${long}ed" "t$
 printf '%s\n' "w$other" > document
 printf '%s\n' "document:1:1: w$other" > expected
 expect_report
+
+# Each kind of slip is undone, at the start, in the middle and in the ending, with each option.
+front=$(printf %s "$long" | cut -c 1-150000)
+back=$(printf %s "$long" | cut -c 150001-)
+for typed in "ww${long}ing" "w${front}k${back}ing" "w${long}ign" "w${long}ng" "w${long}inG"; do
+  printf '%s\n' "$typed" > document
+  printf '%s\n' "document:1:1: $typed -> w${long}ing" > expected
+  expect_report
+  expect_report --lines
+  expect_report --prose
+done
