@@ -3,7 +3,14 @@
 
 import unicode
 import ./dictionary { Dictionary }
-import ./slips { codes, first_char, differ_by_slip }
+import ./slips { differ_by_slip }
+
+// A slip adds or takes away at most one character, of up to four bytes.
+const max_size_change = 4
+
+// The time to try every slip grows with the square of a word's size. From this many bytes on, one
+// walk through the stems finds the few words of about that size, and they're compared with it.
+const long_word = 1024
 
 // The likeliest kinds come first.
 type Slip = wrong_case | swapped | wrong_doubling | left_out | extra | wrong_letter
@@ -27,11 +34,13 @@ pub fn suggest(packed: Dictionary, readings: [Text], limit: Size) -> List<Text> 
       any reading in readings { differ_by_slip(reading, each.word) }
     }
 
-    // Undoing a slip takes away at most one character, of up to four bytes.
-    if typed.size - 4 > packed.longest_word { continue }
-    each_candidate(typed, packed.alphabet, (word, slip) => {
-      prove differ_by_slip(typed, word)
-      if packed.accepts(word) {
+    each_candidate(packed, typed, word => {
+      invariant every each in found { packed.accepts(each.word) }
+      invariant every each in found {
+        any reading in readings { differ_by_slip(reading, each.word) }
+      }
+
+      if packed.accepts(word) and slip_between(typed, word) is some(slip) {
         found.push(Correction {
           word,
           slip,
@@ -51,19 +60,54 @@ pub fn suggest(packed: Dictionary, readings: [Text], limit: Size) -> List<Text> 
   best
 }
 
+// Returns the slip that turns `meant` into `typed`, or none if it takes more or fewer than one.
+fn slip_between(typed: Str, meant: Str) -> Slip? {
+  claim if result is not none { differ_by_slip(typed, meant) }
+
+  (typed_chars, meant_chars) = (typed.char_list(), meant.char_list())
+  at = typed_chars.common_prefix(meant_chars).size
+  (wrong, right) = (typed_chars[at..], meant_chars[at..])
+  previous = typed_chars.get(at - 1)
+  if right.first() is some(missed) and wrong == right[1..] {
+    return if previous == missed { :wrong_doubling } else { :left_out }
+  }
+
+  typed_char = try wrong.first()
+  if wrong[1..] == right {
+    return if previous == typed_char { :wrong_doubling } else { :extra }
+  }
+
+  meant_char = try right.first()
+  if wrong[1..] == right[1..] {
+    cases = [unicode.lower_char(typed_char), unicode.upper_char(typed_char)]
+    return if cases.has(meant_char) { :wrong_case } else { :wrong_letter }
+  }
+
+  if wrong.get(1) == meant_char and right.get(1) == typed_char and wrong[2..] == right[2..] {
+    return :swapped
+  }
+
+  none
+}
+
+// Calls `visit` with some texts, which include each accepted word that's one slip from `typed`.
+inline fn each_candidate(packed: Dictionary, typed: Str, visit: fn(Str)) {
+  if typed.size - max_size_change > packed.longest_word { return }
+  if typed.size < long_word {
+    each_edit(typed, packed.alphabet, visit)
+  } else {
+    packed.each_word_of_size(typed.size - max_size_change, typed.size + max_size_change, visit)
+  }
+}
+
 // Calls `visit` once with each text that's one slip from `typed`, and needs no new character
 // outside the alphabet.
-inline fn each_candidate(typed: Str, alphabet: [Char], visit: fn(Str, Slip)) {
+inline fn each_edit(typed: Str, alphabet: [Char], visit: fn(Str)) {
   chars = typed.char_list()
-  spec points = utf8_chars(typed)
   var candidate = ""
   var at: Size = 0
   for i in 0..=chars.size {
-    invariant at <= typed.size and utf8_chars(typed[at..]) == points[min(i, chars.size)..]
-
     (before, rest) = (typed[..at], typed[at..])
-    proof utf8_chars_cut(typed, at)
-    prove utf8_chars(before) == points[..i]
     (previous, here, next) = (chars.get(i - 1), chars.get(i), chars.get(i + 1))
 
     // In a run of equal characters, only the first place is tried, as the others give the same
@@ -71,29 +115,25 @@ inline fn each_candidate(typed: Str, alphabet: [Char], visit: fn(Str, Slip)) {
     for c in alphabet {
       if previous == c { continue }
       splice(edit candidate, before, [c], rest)
-      visit(candidate, if here == c { :wrong_doubling } else { :left_out })
+      visit(candidate)
     }
 
     typed_char = here else break
     after = rest[typed_char.utf8_size()..]
-    proof first_char(rest, typed_char)
-    prove utf8_chars(after) == points[i + 1..]
     if previous != here {
       splice(edit candidate, before, [], after)
-      visit(candidate, if next == here { :wrong_doubling } else { :extra })
+      visit(candidate)
     }
 
     if next is some(second) and second != typed_char {
       splice(edit candidate, before, [second, typed_char], after[second.utf8_size()..])
-      proof first_char(after, second)
-      visit(candidate, :swapped)
+      visit(candidate)
     }
 
-    (lower, upper) = (unicode.lower_char(typed_char), unicode.upper_char(typed_char))
     for c in alphabet {
       if c == typed_char { continue }
       splice(edit candidate, before, [c], after)
-      visit(candidate, if c == lower or c == upper { :wrong_case } else { :wrong_letter })
+      visit(candidate)
     }
 
     at += typed_char.utf8_size()
@@ -101,16 +141,8 @@ inline fn each_candidate(typed: Str, alphabet: [Char], visit: fn(Str, Slip)) {
 }
 
 inline fn splice(edit out: Text, before: Str, middle: [Char], after: Str) {
-  claim utf8_chars(out) == utf8_chars(before) + codes(middle) + utf8_chars(after)
-
   out.clear()
   out.add(before)
-  for i, c in middle {
-    invariant utf8_chars(out) == utf8_chars(before) + codes(middle[..i])
-
-    proof utf8_push(out, Int(u32(c)))
-    out.push_char(c)
-  }
-
+  for c in middle { out.push_char(c) }
   out.add(after)
 }

@@ -255,3 +255,16 @@ fn has_ending(endings: Endings, ending: [u8]) -> Bool {
 pub fn Dictionary.each_stem<E>(self, visit: fn(stem_table.Entry) fails E) fails E {
   @stems.each_entry(visit)
 }
+
+// Calls `visit` with each word that has from `least` to `most` bytes, and spells out no others.
+pub fn Dictionary.each_word_of_size(self, least: Int, most: Int, visit: fn(Str)) {
+  @each_stem(entry => {
+    if entry.stem.size + @endings.longest < least { return }
+    for ending in @sets[entry.set] {
+      if least <= entry.stem.size + ending.size <= most {
+        word = concat([entry.stem, ending])
+        visit(word.utf8() else panic("the text was checked when the file was opened"))
+      }
+    }
+  })
+}

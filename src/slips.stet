@@ -20,13 +20,3 @@ spec fn starts_with_slip(typed: [Int], meant: [Int]) -> Bool {
       or (typed.size >= 2 and typed[0] != typed[1] and meant == [typed[1], typed[0]] + typed[2..])
   }
 }
-
-// The code points of some characters, as `utf8_chars` gives them.
-pub spec fn codes(chars: [Char]) -> List<Int> { chars.map(c => Int(u32(c))) }
-
-// A text's first character takes as many bytes as its encoding does.
-pub proof fn first_char(text: [u8], c: Char) {
-  require is_utf8(text), utf8_chars(text).first() == Int(u32(c))
-  claim c.utf8_size() <= text.size
-  claim utf8_chars(text[c.utf8_size()..]) == utf8_chars(text)[1..]
-}
