@@ -82,6 +82,15 @@ test "endings shows what was learned" with scenarios {
   })
 }
 
+test "endings prints no control characters" with scenarios {
+  with_tool(() => {
+    odd = verbs.replace("ing", "\u{1b}[2J").replace("jump", "ju\rmp")
+    expect run_command("pack - -o odd", input: odd).exit_code == 0
+    expect run_command("endings odd").stdout
+      == "1: - -\u{fffd}[2J -ed -s (3 stems: ju\u{fffd}mp, talk, walk)\n"
+  })
+}
+
 test "check prints each unknown word's position, and exits with 1" with scenarios {
   with_tool(() => {
     expect run_command("check dict", input: "go, walk!\n") == CommandResult {}
