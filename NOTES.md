@@ -40,4 +40,5 @@
   list, even with `--prose`.
 - A line of a document that isn't UTF-8 ends the check of that file. The other files are still
   checked, and the exit code is 2.
-- Control characters in a report are printed as U+FFFD.
+- `check` and `endings` print control characters as U+FFFD. `words` prints them as they are, so that
+  its output can be packed again.

@@ -1,5 +1,6 @@
 // Shows people what a dictionary has learned.
 
+import printf
 import ./dictionary { Dictionary }
 import ./layout { whole_word }
 
@@ -22,7 +23,8 @@ pub fn describe_sets(packed: Dictionary) -> Text {
     endings = packed.sets[set].map(ending => "-{ending.utf8_lossy()}").join(" ")
     more = if usage.stem_count > max_examples { ", ..." } else { "" }
     stems = "{usage.stem_count.with_noun("stem", "stems")}: {usage.examples.join(", ")}{more}"
-    lines.add("{set}: {endings} ({stems})\n")
+    lines.add(printf.replace_control_chars("{set}: {endings} ({stems})"))
+    lines.add("\n")
   }
 
   lines
