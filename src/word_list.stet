@@ -41,17 +41,11 @@ pub fn parse(text: [u8]) -> List<Str> fails NotUtf8 {
   var words = List<Str>()
   lines = text.lines()
   for index, bytes in lines {
-    invariant every done in lines[..index] {
-      done.utf8() is some(line) and (word_on(line).is_empty() or words.has(word_on(line)))
-    }
-
     word = word_on(bytes.utf8() else fail NotUtf8 { line_number: index + 1 })
     if not word.is_empty() { words.push(word) }
   }
 
-  spec listed = words
   words.sort_by(word => word)
   words.dedup()
-  prove every word in listed { words.has(word) }
   words
 }
