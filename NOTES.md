@@ -7,6 +7,16 @@
 - **What does a set of endings save bytes against?** We compare with the same file, where that one
   set is removed and its words are stored whole. The sets are chosen greedily, so the file may not be
   the smallest possible.
+- **Should an empty list replace a good dictionary?** It does, and `pack` says "packed 0 words" and
+  exits with 0. So `cat missing | stemspell pack - -o dict` costs the old dictionary. Refusing an empty
+  list would stop that, though not a pipe that ends halfway.
+- **Should invisible marks inside a word be ignored?** A soft hyphen, a word joiner or a direction
+  mark cuts a word in two. So a correct word from a typeset page may be reported in pieces, and a wrong
+  one passes if both pieces are words. They could be dropped before the word is looked up.
+- **Should `--prose` allow more capitals?** It still reports "MCDONALD" for "McDonald", "'Tis" for
+  "'tis", "STRASSE" for "straße" and the Turkish "ILIK" for "ılık". Some of those depend on the language.
+- **Should "e-mial" be corrected to "e-mail"?** Its parts are reported and corrected separately, so
+  that's only offered with `--lines`.
 
 ## Rules that must always hold
 1. Every word of my list is accepted.
@@ -33,6 +43,7 @@
   between two blanks or long dashes, and has at most two marks at each end. One with a long dash in
   it has to be the only word between two blanks, and one with a space in it can only be matched with
   `--lines`.
+- A line ends with LF or CR LF. A CR alone doesn't end one, so a list with only those is one word.
 - Lines and columns count from 1, and a column counts Unicode characters. Standard input is named `-`.
 - A slip is one character that's left out, added or changed, or two neighbors that are swapped.
 - Corrections come in this order: wrong case, swapped, wrongly doubled or not doubled, left out,

@@ -32,8 +32,10 @@ for a wrong option or a file that can't be read or written.
 
 With 36,000 words from manual pages, packing takes 0.05 s, and checking 50 MB of those pages takes
 about 2 s, with corrections for 770,000 unknown words. A generated list of two million inflected words
-packs in about 3 s and 400 MB of memory, from 40 MB into 2.4 MB. The format is described at the top of
-src/dictionary.stet and src/stem_table.stet.
+packs in about 3 s and 400 MB of memory, from 40 MB into 2.4 MB. Corrections take longer the more
+different characters a list has: 2 MB of Japanese with 52,000 unknown words takes about 35 s, and
+`-n 0` turns them off. The format is described at the top of src/dictionary.stet and
+src/stem_table.stet.
 
 ## What's proved, checked and tested
 
@@ -51,7 +53,8 @@ src/dictionary.stet and src/stem_table.stet.
   spellings differ only in capitals and curly apostrophes is only tested.
 - Opening a file as a dictionary never crashes, whatever its bytes, unless memory runs out. A file
   with the wrong checksum is refused.
-- The program changes files only by `io.save`, which replaces a whole file in one step.
+- The program changes files only by `io.save`, which replaces a whole file in one step, and only after
+  checking that it would replace nothing but a dictionary. That this check is right is only tested.
 
 **Checked on every `pack`,** before anything is saved
 - The packed file accepts each word of the list, and has no more pairs of a stem and an ending than
@@ -62,6 +65,7 @@ src/dictionary.stet and src/stem_table.stet.
 **Only tested**
 - Learning finds the sets that a list shares. The proofs would allow it to find none.
 - No correction is missed, and the likeliest come first. The proofs would allow none to be offered.
+- A word of 300 KB is corrected within seconds.
 - Unknown words are found, and printed with the right line, column and corrections. That includes
   listed words with punctuation, and what `--prose` allows.
 - `words` and `endings` print what the dictionary holds, and the file has the format that's described.
