@@ -160,6 +160,26 @@ test "a pack that's refused changes nothing" with scenarios {
   })
 }
 
+test "a list with no words is refused" with scenarios {
+  with_tool(() => {
+    before = read_file_bytes("dict")
+    expect run_command("pack - -o dict", input: "") == refusal("-: the list has no words")
+    write_file("blank", "\u{feff}\n \t\r\n\u{a0}\n")
+    expect run_command("pack blank -o fresh") == refusal("blank: the list has no words")
+    expect read_file_bytes("dict") == before and read_file_bytes("fresh") is none
+  })
+}
+
+test "an empty dictionary that an earlier version packed still opens" with scenarios {
+  with_tool(() => {
+    write_file("empty", concat(["STEM", [1, 0, 0x2c, 0x35, 0xd8, 0x3b]]))
+    expect run_command("words empty") == CommandResult {}
+    expect run_command("endings empty").exit_code == 0
+    expect run_command("check empty", input: "a")
+      == CommandResult { exit_code: 1, stdout: "-:1:1: a\n" }
+  })
+}
+
 test "a list that comes through a pipe isn't overwritten" with scenarios {
   with_tool(() => {
     expect run_command("pack - -o list", input: list)

@@ -35,6 +35,11 @@ cmp dict redirected
 cat list | "$PROGRAM" pack - -o redirected > out
 cmp dict redirected
 
+# A pipe whose writer failed at once doesn't cost the dictionary.
+cat missing 2> /dev/null | expect_exit 2 "$PROGRAM" pack - -o redirected
+expect_text err 'stemspell: -: the list has no words'
+cmp dict redirected
+
 # A dictionary that's sent down a pipe arrives with nothing added.
 "$PROGRAM" pack list -o /dev/stdout 2> err | cat > piped
 cmp dict piped
