@@ -10,11 +10,13 @@ import ./overview
 import ./packing
 import ./word_list
 
-// All that's ever saved is a dictionary of just the words that were read, and it's saved in one
-// step.
+// All that's ever saved is a dictionary of just the words that were read, and only if there were
+// some. It's saved in one step.
 claim before io.save(_, saved, _) {
   any io.Reader.read_all(_, _) returned text {
-    word_list.parse(text) returns words and packing.accepts_just(saved, words)
+    word_list.parse(text) returns words
+      and not words.is_empty()
+      and packing.accepts_just(saved, words)
   }
 }
 

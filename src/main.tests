@@ -1,6 +1,6 @@
 // These tests run the real main on a simulated machine.
 import server/scenarios { CommandResult, check_all_or_nothing, check_concurrent, run_command }
-import server/scenarios { read_file, read_file_bytes, write_file }
+import server/scenarios { main_host, read_file, read_file_bytes, write_file }
 
 const verbs = """
   jump
@@ -72,6 +72,22 @@ test "no spaces around a word count, in a list or with --lines" (before: List<u8
     expect run_command("check padded --lines", input: text) == CommandResult {}
     expect run_command("check dict --lines", input: text).stdout
       == "-:2:{before.size + 1}: {word}\n"
+  })
+}
+
+test "a list is packed only if it has a word, and otherwise no file changes" (lines: List<List<u8>>)
+    with scenarios {
+  blank = lines.map(picks => padding(picks)).join("\n")
+  (source, out) = (each("-", "blank"), each("dict", "fresh"))
+  with_tool(() => {
+    write_file("blank", blank)
+    before = main_host().edit_disk(disk => copy disk.files)
+    expect run_command("pack {source} -o {out}", input: blank)
+      == refusal("{source}: the list has no words")
+    expect main_host().edit_disk(disk => copy disk.files) == before
+
+    expect run_command("pack - -o {out}", input: "{blank}a{blank}").exit_code == 0
+    expect run_command("words {out}") == CommandResult { stdout: "a\n" }
   })
 }
 
