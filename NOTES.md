@@ -7,9 +7,6 @@
 - **What does a set of endings save bytes against?** We compare with the same file, where that one
   set is removed and its words are stored whole. The sets are chosen greedily, so the file may not be
   the smallest possible.
-- **Should an empty list replace a good dictionary?** It does, and `pack` says "packed 0 words" and
-  exits with 0. So `cat missing | stemspell pack - -o dict` costs the old dictionary. Refusing an empty
-  list would stop that, though not a pipe that ends halfway.
 - **Should invisible marks inside a word be ignored?** A soft hyphen, a word joiner or a direction
   mark cuts a word in two. So a correct word from a typeset page may be reported in pieces, and a wrong
   one passes if both pieces are words. They could be dropped before the word is looked up.
@@ -26,6 +23,7 @@
    `--prose`, apart from capitals and curly apostrophes).
 5. Every unknown word in my document is reported, at the line and column where it starts.
 6. A damaged dictionary is refused, and a failed `pack` never costs me my list or my old dictionary.
+7. A `pack` that's given no words leaves every file as it was.
 
 ## Other rules
 - A list may be in any order. Blank lines and repeats are ignored, and a line that isn't UTF-8 stops
@@ -33,6 +31,7 @@
 - In a list, and with `--lines`, spaces of any kind and byte order marks around a word are ignored.
 - `pack` replaces only a dictionary, which may be damaged after its first five bytes, or an empty
   file. So it can't overwrite its own list, even one that came through a pipe.
+- An empty dictionary, which an earlier version could pack, still opens.
 - `pack` prints its summary to standard error, so that `-o /dev/stdout` gives just the dictionary.
 - Words are compared by their characters, with no normalization, so "é" isn't "e" and an accent.
 - A set has at least two endings and two stems. An ending is at most 32 bytes, and a word may be any

@@ -25,6 +25,9 @@ Build it with `stet build -o stemspell`. A word list is UTF-8, with one word on 
 | `endings DICTIONARY` | Prints the sets that were learned, most used first |
 | `words DICTIONARY` | Prints every accepted word, in the order of the stems |
 
+`pack` refuses a list that's empty or has only blank lines, with exit code 2. But it can't tell a pipe
+that stopped halfway from a short list, and replaces the dictionary with the words that arrived.
+
 `check` matches words exactly, so for ordinary writing pass `--prose`, which lets "The" and "THE"
 stand for "the", and "it’s" for "it's". `--lines` takes each whole line as one word, and `-n N` offers
 up to N corrections in place of five. The exit code is 0 if all is well, 1 if a word is unknown, and 2
@@ -55,6 +58,7 @@ src/stem_table.stet.
   with the wrong checksum is refused.
 - The program changes files only by `io.save`, which replaces a whole file in one step, and only after
   checking that it would replace nothing but a dictionary. That this check is right is only tested.
+- A `pack` that's given no words changes no file.
 
 **Checked on every `pack`,** before anything is saved
 - The packed file accepts each word of the list, and has no more pairs of a stem and an ending than

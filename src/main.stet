@@ -75,6 +75,10 @@ fn pack(list: cli.FileOrDash, out: cli.File) -> u8 {
 
   text = open_list(list, out).read_all()
   words = word_list.parse(text) catch e { fail BadFile { name: list.text(), problem: "{e}" } }
+  if words.is_empty() {
+    fail BadFile { name: list.text(), problem: "the list has no words" }
+  }
+
   file = packing.pack(words)
   path = out.path()
   if not is_replaceable(path) {
