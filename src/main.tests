@@ -145,6 +145,38 @@ test "capitals are only allowed with --prose, and corrections are spelled as lis
   })
 }
 
+// Runs `check` with a dictionary that has a soft hyphen in one of its words.
+fn typeset_report(options: Str, document: Str) -> Text {
+  words = "care\nfull\ncareful\ndictionary\nit's\nwalk\n  C#\u{a0}\n#tag\nco\u{ad}op\nx\u{200c}\n"
+  expect run_command("pack - -o typeset", input: words).exit_code == 0
+  checked = run_command("check typeset {options}", input: document)
+  expect checked.exit_code == 1 and checked.stderr == ""
+  checked.stdout
+}
+
+test "an invisible mark doesn't cut a word, which is matched marks and all" with scenarios {
+  with_tool(() => {
+    text = "care\u{ad}ful co\u{ad}op coop \u{200e}walk\u{ad} care\u{2060}full\n"
+    expect typeset_report("", text)
+      == "-:1:1: care\u{ad}ful -> careful\n-:1:16: coop -> co\u{ad}op\n-:1:28: care\u{2060}full\n"
+
+    // A direction mark is printed as a control character is.
+    expect typeset_report("", "wa\u{200e}lk wa\u{200f}lk")
+      == "-:1:1: wa\u{fffd}lk -> walk\n-:1:7: wa\u{fffd}lk -> walk\n"
+  })
+}
+
+test "with --prose, a word may stand for itself without its invisible marks" with scenarios {
+  with_tool(() => {
+    expect typeset_report("--prose", "Dic\u{ad}tion\u{ad}ary care\u{ad}full wla\u{2060}k\n")
+      == "-:1:14: care\u{ad}full -> careful\n-:1:24: wla\u{2060}k -> walk\n"
+    text = "It\u{ad}’\u{200e}s CARE\u{200f}\u{ad}FUL Co\u{ad}op\n\u{ad}wlak\u{ad}, full\n"
+    expect typeset_report("--prose", text) == "-:2:2: wlak -> walk\n"
+    expect typeset_report("--prose --lines", "\u{200e}Care\u{ad}ful\n care\u{ad}full\n")
+      == "-:2:2: care\u{ad}full -> careful\n"
+  })
+}
+
 test "--lines asks about whole lines, and prints no control characters" with scenarios {
   with_tool(() => {
     expect run_command("check dict list --lines") == CommandResult {}
