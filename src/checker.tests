@@ -10,6 +10,7 @@ table Key  | typed: Char | plain: Char | is_small: Bool | is_capital: Bool {
   big_e    | 'É'         | 'é'         | false          | true
   straight | '\''        | '\''        | false          | false
   curly    | '’'         | '\''        | false          | false
+  soft     | '\u{ad}'    | '\u{ad}'    | false          | false
 }
 
 type Word = List<Key> where 1 <= it.size <= 4
@@ -18,10 +19,15 @@ type Words = List<Word> where it.size <= 40
 fn typed_text(word: [Key]) -> Text { word.map(key => "{key.typed}").join("") }
 fn plain_text(word: [Key]) -> Text { word.map(key => "{key.plain}").join("") }
 
+// With --prose, a word may lose all of its invisible marks.
+fn markings(word: [Key], is_prose: Bool) -> List<List<Key>> {
+  if is_prose { [copy word, word.filter(key => key != :soft)] } else { [copy word] }
+}
+
 // Returns the entries that a word may stand for. It may lose its first capital, and its other
 // capitals if it starts with one and has no small letter, and all of its curls.
-fn meanings(word: Word, is_prose: Bool) -> List<Text> {
-  if not is_prose { return [typed_text(word)] }
+fn meanings(word: [Key], is_prose: Bool) -> List<Text> {
+  if not is_prose or word.is_empty() { return [typed_text(word)] }
   is_heading = word[0].is_capital and not word.any(key => key.is_small)
   var found = List<Text>()
   for choice in 0..8 {
@@ -52,16 +58,18 @@ fn compare_with_list(list: [Word], document: [Word], is_prose: Bool) {
   packed = dictionary.open(file)
   var speller = Checker(packed, Options { prose: is_prose, lines: true, suggestions: listed.size })
   for word in document + document {
-    meant = meanings(word, is_prose)
+    meant = markings(word, is_prose).flat_map(keys => meanings(keys, is_prose))
     verdict = speller.verdict(word)
     expect (verdict is none) == meant.any(entry => listed.has(entry))
     offered = verdict else continue
     expect offered.sorted() == listed.filter(entry => meant.any(each => is_one_slip(each, entry)))
 
-    // Whatever a word may stand for, only capitals and curls are forgiven.
+    // Whatever a word may stand for, only capitals, curls and invisible marks are forgiven.
     for entry in list.filter(entry => offered.has(typed_text(entry))) {
-      (a, b) = (plain_text(word), plain_text(entry))
-      expect a == b or is_one_slip(a, b)
+      b = plain_text(entry)
+      expect markings(word, is_prose)
+        .map(keys => plain_text(keys))
+        .any(a => a == b or is_one_slip(a, b))
     }
   }
 }
@@ -76,13 +84,95 @@ test "the reports and their corrections are a plain list's" (
 
 test "so are those of every word of up to three characters" {
   var words: List<Word> = Key.all.map(key => [key])
-  for at in 0..42 {
+  for at in 0..56 {
     for key in Key.all { words.push(words[at] + [key]) }
   }
 
   first = each(0..5)
   list = List.filled_by(words.size / 5, i => words[first + 5 * i])
   compare_with_list(list, words, each(false, true))
+}
+
+table Mark      | char: Char {
+  soft_hyphen   | '\u{ad}'
+  word_joiner   | '\u{2060}'
+  left_to_right | '\u{200e}'
+  right_to_left | '\u{200f}'
+}
+
+// Every kind of character that matters in finding a word. A sigma's small form depends on what's
+// around it.
+const glyphs = "aaAAΣσς'’\u{200d}\u{301}1-+—  ".char_list()
+
+fn glyph(pick: u8) -> Char { glyphs[Int(pick) % glyphs.size] }
+
+data Report { word: Text, column: Int, offered: List<Text> }
+
+fn reports(list: [Text], is_prose: Bool, line: Str) -> List<Report> {
+  listed = Set.of(list).keys().sorted()
+  file = packing.pack(listed.map(word => word[..]))
+  packed = dictionary.open(file)
+  var speller = Checker(packed, Options { prose: is_prose }), found = List<Report>()
+  speller.check_line(line, (word, column, offered) => found.push(Report { word, column, offered }))
+  found
+}
+
+// Checks a line without its marks and with them. Each part is a glyph and the marks before it.
+fn expect_same_reports(list: [Text], is_prose: Bool, parts: [(List<Mark>, u8)]) {
+  var plain = "", marked = List<Char>(), places = List<Size>()
+  for (marks, pick) in parts {
+    marked.append(marks.map(mark => mark.char))
+    places.push(marked.size)
+    marked.push(glyph(pick))
+    plain.push_char(glyph(pick))
+  }
+
+  expected = reports(list, is_prose, plain).map(report => {
+    (first, last) =
+      (places[report.column - 1], places[report.column + report.word.char_count() - 2])
+    Report { ..report, word: text_of(marked[first..=last]), column: first + 1 }
+  })
+
+  expect reports(list, is_prose, text_of(marked)) == expected
+}
+
+fn text_of(chars: [Char]) -> Text { chars.map(c => "{c}").join("") }
+
+test "words are found as if invisible marks weren't there" (parts: List<(List<Mark>, u8)>) {
+  expect_same_reports(["unrelated"], each(false, true), parts)
+}
+
+test "with --prose, invisible marks change no report and no correction" (
+  parts: List<(List<Mark>, u8)>,
+  cuts: List<(u8, u8)>,
+) {
+  // The list has pieces of the line, so that some words are known and others are one slip away.
+  line = parts.map(part => glyph(part.1))
+  list = cuts.flat_map(((start, size)) => {
+    piece = text_of(line[Int(start) % (line.size + 1)..].first_items(1 + Int(size) % 6))
+    [piece, unicode.lower(piece)].filter(word => word != "")
+  })
+
+  expect_same_reports(list, true, parts)
+}
+
+test "a listed word passes by itself, wherever it has invisible marks" (gaps: [List<Mark>; 8]) {
+  var listed = ""
+  for i, c in each("a", "it's", "¡¿a-b?!").char_list() {
+    listed.add(text_of(gaps[i].map(mark => mark.char) + [c]))
+  }
+
+  listed.add(text_of(gaps[7].map(mark => mark.char)))
+  expect reports([listed], each(false, true), "{listed} ({listed}),").is_empty()
+}
+
+test "--prose drops the four invisible marks, and no other character" {
+  file = packing.pack(["ab"])
+  packed = dictionary.open(file)
+  for code in 0..0x11000 {
+    c = Char.of(u32(code)) else continue
+    expect knows(packed, Options { prose: true }, "a{c}b") == Mark.all.any(mark => mark.char == c)
+  }
 }
 
 test "the corrections stay right after the remembered ones are cleared" {
