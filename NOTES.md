@@ -7,9 +7,6 @@
 - **What does a set of endings save bytes against?** We compare with the same file, where that one
   set is removed and its words are stored whole. The sets are chosen greedily, so the file may not be
   the smallest possible.
-- **Should invisible marks inside a word be ignored?** A soft hyphen, a word joiner or a direction
-  mark cuts a word in two. So a correct word from a typeset page may be reported in pieces, and a wrong
-  one passes if both pieces are words. They could be dropped before the word is looked up.
 - **Should `--prose` allow more capitals?** It still reports "MCDONALD" for "McDonald", "'Tis" for
   "'tis", "STRASSE" for "straße" and the Turkish "ILIK" for "ılık". Some of those depend on the language.
 - **Should "e-mial" be corrected to "e-mail"?** Its parts are reported and corrected separately, so
@@ -20,10 +17,12 @@
 2. No other word is accepted, however regular it looks.
 3. A set of endings is kept only if the file would be larger without it.
 4. Every correction that I'm offered is an accepted word, one typing slip from what I wrote (with
-   `--prose`, apart from capitals and curly apostrophes).
+   `--prose`, apart from capitals, curly apostrophes and invisible marks).
 5. Every unknown word in my document is reported, at the line and column where it starts.
 6. A damaged dictionary is refused, and a failed `pack` never costs me my list or my old dictionary.
 7. A `pack` that's given no words leaves every file as it was.
+8. With `--prose` and a list that has no invisible marks, putting some between the letters of a
+   document's words never changes which words are reported, or their corrections.
 
 ## Other rules
 - A list may be in any order. Blank lines and repeats are ignored, and a line that isn't UTF-8 stops
@@ -39,9 +38,16 @@
 - In a document, a word is a run of letters and digits, which may have accents and apostrophes inside
   it. One with no letter is skipped. The parts of "well-known" are checked separately.
 - A listed word with punctuation, such as "e-mail", "etc." or "C++", passes if it's the only word
-  between two blanks or long dashes, and has at most two marks at each end. One with a long dash in
-  it has to be the only word between two blanks, and one with a space in it can only be matched with
-  `--lines`.
+  between two blanks or long dashes, and has at most two punctuation marks at each end. One with a long
+  dash in it has to be the only word between two blanks, and one with a space in it can only be
+  matched with `--lines`.
+- A word includes the invisible marks inside it, and none at its ends. They don't count among those two
+  punctuation marks. With `--lines`, all of a line's invisible marks are in its word.
+- A list keeps its invisible marks, so a line with only those isn't blank. A listed word that begins
+  or ends with some passes where it's written with just those, as rule 1 asks.
+- With `--prose`, a word's invisible marks are all kept or all dropped. None is ever added, so a
+  listed word that has one isn't matched without it.
+- A report shows a word with its invisible marks, and each counts as a column.
 - A line ends with LF or CR LF. A CR alone doesn't end one, so a list with only those is one word.
 - Lines and columns count from 1, and a column counts Unicode characters. Standard input is named `-`.
 - A slip is one character that's left out, added or changed, or two neighbors that are swapped.
@@ -50,5 +56,5 @@
   list, even with `--prose`.
 - A line of a document that isn't UTF-8 ends the check of that file. The other files are still
   checked, and the exit code is 2.
-- `check` and `endings` print control characters as U+FFFD. `words` prints them as they are, so that
-  its output can be packed again.
+- `check` and `endings` print control characters and direction marks as U+FFFD. `words` prints them as
+  they are, so that its output can be packed again.

@@ -33,6 +33,10 @@ stand for "the", and "it’s" for "it's". `--lines` takes each whole line as one
 up to N corrections in place of five. The exit code is 0 if all is well, 1 if a word is unknown, and 2
 for a wrong option or a file that can't be read or written.
 
+Typeset text has invisible marks: the soft hyphen (U+00AD), the word joiner (U+2060) and the direction
+marks U+200E and U+200F. They never cut a word in two. A word is matched with the marks inside it, and
+with `--prose` it may also stand for itself with all of them dropped.
+
 With 36,000 words from manual pages, packing takes 0.05 s, and checking 50 MB of those pages takes
 about 2 s, with corrections for 770,000 unknown words. A generated list of two million inflected words
 packs in about 3 s and 400 MB of memory, from 40 MB into 2.4 MB. Corrections take longer the more
@@ -53,7 +57,7 @@ src/stem_table.stet.
 - A dictionary is never larger than it would be with no sets at all.
 - Every correction, whether new or remembered, is an accepted word that's one slip from what was
   typed. With `--prose`, it's one slip from a spelling that the word may stand for. That those
-  spellings differ only in capitals and curly apostrophes is only tested.
+  spellings differ only in capitals, curly apostrophes and invisible marks is only tested.
 - Opening a file as a dictionary never crashes, whatever its bytes, unless memory runs out. A file
   with the wrong checksum is refused.
 - The program changes files only by `io.save`, which replaces a whole file in one step, and only after
@@ -72,6 +76,8 @@ src/stem_table.stet.
 - A word of 300 KB is corrected within seconds.
 - Unknown words are found, and printed with the right line, column and corrections. That includes
   listed words with punctuation, and what `--prose` allows.
+- Words are found as if invisible marks weren't there. With `--prose` and a list that has none, they
+  change neither which words are reported nor their corrections.
 - `words` and `endings` print what the dictionary holds, and the file has the format that's described.
 - A flipped bit or a cut is noticed, and impossible contents are refused even with the right checksum.
 - `pack` refuses to overwrite its list, or any other file that isn't a dictionary. One that fails or

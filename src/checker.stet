@@ -10,7 +10,7 @@ import ./slips { differ_by_slip }
 import ./word_list
 
 pub data Options {
-  prose: Bool = false,    // let capitals and curly apostrophes stand for plain ones
+  prose: Bool = false,    // allow for capitals, curly apostrophes and invisible marks
   lines: Bool = false,    // take each whole line as one word
   suggestions: Size = 5,  // offer at most N corrections for a word
 }

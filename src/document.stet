@@ -4,20 +4,25 @@
 // may also have entries such as "e-mail", "etc." or "C++", so before a word is reported, the whole
 // run of text between blanks that it's in gets a chance. A long dash may be in such an entry, as in
 // "Bose–Einstein", or may stand between two words, so the run is tried both ways.
+//
+// Words are found as if invisible marks weren't there. A word includes those that fall inside it,
+// and none at its ends.
 
 import unicode
+import ./invisible
 import ./utf8
 
 // How many punctuation marks may count as part of a listed word, at each end.
 const max_outer_marks = 2
 
 // An accent belongs to the character before it, and a joiner counts only inside a word.
-type Kind = letter | digit | accent | joiner | blank | dash | other
+type Kind = letter | digit | accent | joiner | invisible | blank | dash | other
 
 fn kind_of(c: Char) -> Kind {
   if c is '\'' | '’' | '\u{200c}' | '\u{200d}' { return :joiner }
   if c is '\t'..='\r' { return :blank }
   if c is '–' | '—' { return :dash }
+  if invisible.is_mark(c) { return :invisible }
   match unicode.category(c) {
     :uppercase_letter | :lowercase_letter | :titlecase_letter | :modifier_letter | :other_letter =>
       :letter
@@ -38,6 +43,21 @@ inline fn char_at(line: Str, at: Size) -> (Kind, Size) {
   (kind_of(c), at + size)
 }
 
+// Returns the end of any invisible marks that start at a byte offset.
+fn after_invisible(line: Str, at: Size) -> Size {
+  at + unicode.split_prefix_where(line[at..], invisible.is_mark).0.size
+}
+
+// Returns the start of any invisible marks that end at a byte offset.
+fn before_invisible(line: Str, at: Size) -> Size {
+  unicode.split_suffix_where(line[..at], invisible.is_mark).0.size
+}
+
+fn is_letter_or_digit_next(line: Str, from: Size) -> Bool {
+  at = after_invisible(line, from)
+  at < line.size and char_at(line, at).0 is :letter | :digit
+}
+
 // Byte offsets in a line.
 data Span { start: Size, end: Size }
 
@@ -51,13 +71,15 @@ inline fn next_word(line: Str, from: Size) -> (Span, Bool)? {
     start = next
   }
 
-  var end = start, has_letter = false
-  while end < line.size {
-    (kind, next) = char_at(line, end)
+  var at = start, end = start, has_letter = false
+  while at < line.size {
+    (kind, next) = char_at(line, at)
+    at = next
     match kind {
       :letter => has_letter = true
       :digit | :accent => {}
-      :joiner if next < line.size and char_at(line, next).0 is :letter | :digit => {}
+      :invisible => continue
+      :joiner if is_letter_or_digit_next(line, next) => {}
       :joiner | :blank | :dash | :other => break
     }
 
@@ -89,17 +111,32 @@ fn is_known_run(run: Str, is_known: fn(Str) -> Bool) -> Bool {
   var end = first.end
   while next_word(run, end) is some((word, _)) { end = word.end }
 
-  var start = first.start
-  for _ in 0..=max_outer_marks {
-    var last = end
-    for _ in 0..=max_outer_marks {
-      if is_known(run[start..last]) { return true }
-      if last == run.size { break }
-      last = char_at(run, last).1
-    }
+  any_start(run, first.start, start => any_end(run, end, last => is_known(run[start..last])))
+}
 
-    if start == 0 { break }
-    start = utf8.char_start(run, start - 1)
+// Tries each place where a listed word could start, going back from its first letter or digit.
+// Invisible marks don't count as punctuation. A listed word may begin with some and still has to be
+// accepted, so each place is tried both without and with those before it.
+inline fn any_start(run: Str, from: Size, fits: fn(Size) -> Bool) -> Bool {
+  var start = from
+  for _ in 0..=max_outer_marks {
+    outer = before_invisible(run, start)
+    if fits(start) or (outer != start and fits(outer)) { return true }
+    if outer == 0 { break }
+    start = utf8.char_start(run, outer - 1)
+  }
+
+  false
+}
+
+// Does the same for the places where it could end.
+inline fn any_end(run: Str, from: Size, fits: fn(Size) -> Bool) -> Bool {
+  var end = from
+  for _ in 0..=max_outer_marks {
+    outer = after_invisible(run, end)
+    if fits(end) or (outer != end and fits(outer)) { return true }
+    if outer == run.size { break }
+    end = char_at(run, outer).1
   }
 
   false

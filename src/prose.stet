@@ -1,12 +1,20 @@
 // How a word in running text may differ from its entry in a list, without being misspelled.
 
 import unicode
+import ./invisible
 
 // Returns the word itself, and the entries that it could stand for if its capitals come from
-// starting a sentence or from a heading, or if its apostrophes were curled.
+// starting a sentence or from a heading, or if it was typeset with curled apostrophes or invisible
+// marks.
 pub fn readings(word: Str) -> List<Text> {
   var found: List<Text> = [word]
-  if word.contains("’") { found.push(word.replace("’", "'")) }
+  if not word.is_ascii() {
+    if word.chars.any(invisible.is_mark) { found.push(invisible.without_marks(word)) }
+    if word.contains("’") {
+      found.append(found.map(spelling => spelling.replace("’", "'")))
+    }
+  }
+
   for spelling in copy found {
     first = spelling.chars.first() else continue
     rest = spelling[first.utf8_size()..]
@@ -27,3 +35,4 @@ expect readings("WaLK") == ["WaLK", "waLK"]
 expect readings("Été") == ["Été", "été"]
 expect readings("It’s") == ["It’s", "It's", "it’s", "it's"]
 expect readings("PARIS") == ["PARIS", "pARIS", "paris", "Paris"]
+expect readings("\u{200e}Go") == ["\u{200e}Go", "Go", "go"]

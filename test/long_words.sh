@@ -35,3 +35,11 @@ for typed in "ww${long}ing" "w${front}k${back}ing" "w${long}ign" "w${long}ng" "w
   expect_report --lines
   expect_report --prose
 done
+
+# So is one with a soft hyphen after each letter, or with a long row of them on each side of a hyphen.
+soft=$(printf '\302\255')
+typed=$(printf %s "w${long}ign" | sed "s/./$soft&/g; s/^$soft//")
+row=$(printf %s "$long" | sed "s/./$soft/g")
+printf '%s\n' "$typed" "${row}walk$row-${row}wlak$row'$row" > document
+printf '%s\n' "document:1:1: $typed -> w${long}ing" "document:2:900006: wlak -> walk" > expected
+expect_report --prose
