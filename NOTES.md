@@ -23,6 +23,7 @@
 7. A `pack` that's given no words leaves every file as it was.
 8. With `--prose` and a list that has no invisible marks, putting some between the letters of a
    document's words never changes which words are reported, or their corrections.
+9. Every word of my list is packed whole, less only the spaces and byte order marks around it.
 
 ## Other rules
 - A list may be in any order. Blank lines and repeats are ignored, and a line that isn't UTF-8 stops

@@ -154,6 +154,13 @@ fn typeset_report(options: Str, document: Str) -> Text {
   checked.stdout
 }
 
+test "a listed word is packed whole, with the marks at its ends" with scenarios {
+  with_tool(() => {
+    expect typeset_report("", "C# #tag x\u{200c} walk\nC tag x\n")
+      == "-:2:1: C -> C#\n-:2:3: tag -> #tag\n-:2:7: x -> x\u{200c}\n"
+  })
+}
+
 test "an invisible mark doesn't cut a word, which is matched marks and all" with scenarios {
   with_tool(() => {
     text = "care\u{ad}ful co\u{ad}op coop \u{200e}walk\u{ad} care\u{2060}full\n"
