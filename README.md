@@ -50,8 +50,9 @@ src/stem_table.stet.
 - A dictionary accepts just the words that it stores: each of its stems, with each ending of that
   stem's set. So the search never finds a stem that isn't in the table, and the filters and the index
   of endings never rule out a stored word. Looking up a word always ends, and never crashes.
-- The words that get packed are just the list's lines that aren't blank, without the spaces around
-  them. Cutting the list into lines, and taking off those spaces, is only tested.
+- The words that get packed are just the list's lines that aren't blank, each one whole, less only the
+  spaces and byte order marks around it. src/trimming.stet lists those characters, apart from the code
+  that takes them off. Cutting the list into lines is only tested.
 - Each set in a packed file saves bytes: the file would be larger with that set removed and its words
   stored whole. src/removal.stet defines that size, apart from the code that chooses the sets.
 - A dictionary is never larger than it would be with no sets at all.

@@ -2,7 +2,7 @@
 
 must not panic
 
-import unicode
+import ./trimming { may_be_taken_off, trimmed }
 
 const byte_order_mark = '\u{feff}'
 
@@ -13,10 +13,53 @@ NotUtf8 is Shown {
 }
 
 // A list that's joined from several files may have a byte order mark on any line.
-pub fn is_padding(c: Char) -> Bool { c.is_space() or c == byte_order_mark }
+pub fn is_padding(c: Char) -> Bool {
+  claim result == may_be_taken_off(Int(c))
+
+  c.is_space() or c == byte_order_mark
+}
 
 // Returns the word on a line, which is empty if the line is blank.
-pub fn word_on(line: Str) -> Str { unicode.trim_where(line, is_padding) }
+pub fn word_on(line: Str) -> Str {
+  claim utf8_chars(result) == trimmed(utf8_chars(line))
+
+  var word = line
+  loop {
+    invariant trimmed(utf8_chars(word)) == trimmed(utf8_chars(line))
+
+    if split_first(word) is some((c, rest)) and is_padding(c) {
+      word = rest
+    } else if split_last(word) is some((rest, c)) and is_padding(c) {
+      word = rest
+    } else {
+      return word
+    }
+  }
+}
+
+fn split_first(text: Str) -> (Char, Str)? {
+  claim match result {
+    some((c, rest)) => utf8_chars(text) == [Int(c)] + utf8_chars(rest)
+    none => text.is_empty()
+  }
+
+  var rest = text
+  c = try rest.next_char()
+  (c, rest)
+}
+
+fn split_last(text: Str) -> (Str, Char)? {
+  claim match result {
+    some((rest, c)) => utf8_chars(text) == utf8_chars(rest) + [Int(c)]
+    none => text.is_empty()
+  }
+
+  var rest = text
+  c = try rest.next_back()
+  proof utf8_chars_cut(text, rest.size)
+  prove utf8_chars(text.bytes[rest.size..]) == [Int(c)]
+  (rest, c)
+}
 
 // Returns each word once, in the order of their bytes.
 pub fn parse(text: [u8]) -> List<Str> fails NotUtf8 {
@@ -24,17 +67,20 @@ pub fn parse(text: [u8]) -> List<Str> fails NotUtf8 {
     every i in 1..result.size { result[i - 1] < result[i] }
   }
 
-  // Every line that isn't blank is a word, and nothing else is.
+  claim succeeds == every line in text.lines() { is_utf8(line) }
+
+  // Every line that isn't blank is a word once it's trimmed, and nothing else is.
   claim if succeeds {
-    every bytes in text.lines() {
-      bytes.utf8() is some(line) and (word_on(line).is_empty() or result.has(word_on(line)))
+    every line in text.lines() {
+      trimmed(utf8_chars(line)).size == 0
+        or any word in result { utf8_chars(word) == trimmed(utf8_chars(line)) }
     }
   }
 
   claim if succeeds {
     every word in result {
       not word.is_empty()
-        and any bytes in text.lines() { bytes.utf8() is some(line) and word == word_on(line) }
+        and any line in text.lines() { utf8_chars(word) == trimmed(utf8_chars(line)) }
     }
   }
 

@@ -1,3 +1,5 @@
+import unicode
+
 test "words come out sorted, and once each" {
   expect parse("walks\nwalk\nWalk\nwalk\nétude") == ["Walk", "walk", "walks", "étude"]
 }
