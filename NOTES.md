@@ -1,16 +1,9 @@
 # Notes
 
 ## Open questions
-- **Should "The" pass when the list only has "the"?** The spec says that the dictionary accepts
-  exactly the words of the list, so it passes only with `--prose`. Most people checking a document
-  will want that option, and it could be the default.
-- **What does a set of endings save bytes against?** We compare with the same file, where that one
-  set is removed and its words are stored whole. The sets are chosen greedily, so the file may not be
-  the smallest possible.
-- **Should `--prose` allow more capitals?** It still reports "MCDONALD" for "McDonald", "'Tis" for
-  "'tis", "STRASSE" for "straße" and the Turkish "ILIK" for "ılık". Some of those depend on the language.
-- **Should "e-mial" be corrected to "e-mail"?** Its parts are reported and corrected separately, so
-  that's only offered with `--lines`.
+- **Should a listed word that begins or ends with an invisible mark still pass?** A document's word has
+  no marks at its ends, so it could never match such an entry, which would break rule 1. We kept the
+  rule: that word passes where it's written with just the marks that it's listed with.
 
 ## Rules that must always hold
 1. Every word of my list is accepted.
@@ -34,6 +27,7 @@
 - An empty dictionary, which an earlier version could pack, still opens.
 - `pack` prints its summary to standard error, so that `-o /dev/stdout` gives just the dictionary.
 - Words are compared by their characters, with no normalization, so "é" isn't "e" and an accent.
+- Sets are chosen greedily, so the file may not be the smallest possible.
 - A set has at least two endings and two stems. An ending is at most 32 bytes, and a word may be any
   length.
 - In a document, a word is a run of letters and digits, which may have accents and apostrophes inside
@@ -44,8 +38,7 @@
   matched with `--lines`.
 - A word includes the invisible marks inside it, and none at its ends. They don't count among those two
   punctuation marks. With `--lines`, all of a line's invisible marks are in its word.
-- A list keeps its invisible marks, so a line with only those isn't blank. A listed word that begins
-  or ends with some passes where it's written with just those, as rule 1 asks.
+- A list keeps its invisible marks, so a line with only those isn't blank.
 - With `--prose`, a word's invisible marks are all kept or all dropped. None is ever added, so a
   listed word that has one isn't matched without it.
 - A report shows a word with its invisible marks, and each counts as a column.

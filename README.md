@@ -33,6 +33,10 @@ stand for "the", and "it’s" for "it's". `--lines` takes each whole line as one
 up to N corrections in place of five. The exit code is 0 if all is well, 1 if a word is unknown, and 2
 for a wrong option or a file that can't be read or written.
 
+`--prose` allows no other capitals, so it still reports "MCDONALD" for "McDonald", "'Tis" for "'tis",
+"STRASSE" for "straße" and the Turkish "ILIK" for "ılık". The parts of "e-mial" are reported and
+corrected separately, so "e-mail" is only offered with `--lines`.
+
 Typeset text has invisible marks: the soft hyphen (U+00AD), the word joiner (U+2060) and the direction
 marks U+200E and U+200F. They never cut a word in two. A word is matched with the marks inside it, and
 with `--prose` it may also stand for itself with all of them dropped.
