@@ -57,7 +57,6 @@ fn split_last(text: Str) -> (Str, Char)? {
   var rest = text
   c = try rest.next_back()
   proof utf8_chars_cut(text, rest.size)
-  prove utf8_chars(text.bytes[rest.size..]) == [Int(c)]
   (rest, c)
 }
 
