@@ -33,7 +33,7 @@ stand for "the", and "it’s" for "it's". `--lines` takes each whole line as one
 up to N corrections in place of five. The exit code is 0 if all is well, 1 if a word is unknown, and 2
 for a wrong option or a file that can't be read or written.
 
-`--prose` allows no other capitals, so it still reports "MCDONALD" for "McDonald", "'Tis" for "'tis",
+`--prose` doesn't allow every use of capitals: it reports "MCDONALD" for "McDonald", "'Tis" for "'tis",
 "STRASSE" for "straße" and the Turkish "ILIK" for "ılık". The parts of "e-mial" are reported and
 corrected separately, so "e-mail" is only offered with `--lines`.
 
@@ -81,8 +81,8 @@ src/stem_table.stet.
 - A word of 300 KB is corrected within seconds.
 - Unknown words are found, and printed with the right line, column and corrections. That includes
   listed words with punctuation, and what `--prose` allows.
-- Words are found as if invisible marks weren't there. With `--prose` and a list that has none, they
-  change neither which words are reported nor their corrections.
+- Words are found as if invisible marks weren't there. With `--prose` and a list that has none, marks
+  between a word's letters change neither which words are reported nor their corrections.
 - `words` and `endings` print what the dictionary holds, and the file has the format that's described.
 - A flipped bit or a cut is noticed, and impossible contents are refused even with the right checksum.
 - `pack` refuses to overwrite its list, or any other file that isn't a dictionary. One that fails or
