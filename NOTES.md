@@ -1,31 +1,46 @@
 # Notes
 
 ## Open questions
-- **Should a listed word that begins or ends with an invisible mark still pass?** A document's word has
-  no marks at its ends, so it could never match such an entry, which would break rule 1. We kept the
-  rule: that word passes where it's written with just the marks that it's listed with.
+- **What if `--unknown` prints a list that begins like a dictionary?** With `--lines`, its first word
+  may begin with "STEM" and a control character below the tab, as when a dictionary is checked by
+  mistake. Words are printed unchanged, and `--add` has to refuse such a list, so rule 12 can't be met.
+  We kept the refusal, which says what's wrong. A blank line at the top of the list gets past it.
 
 ## Rules that must always hold
-1. Every word of my list is accepted.
+1. Every word of my list is accepted, and so is every word that I add, unless I remove it.
 2. No other word is accepted, however regular it looks.
 3. A set of endings is kept only if the file would be larger without it.
 4. Every correction that I'm offered is an accepted word, one typing slip from what I wrote (with
    `--prose`, apart from capitals, curly apostrophes and invisible marks).
 5. Every unknown word in my document is reported, at the line and column where it starts.
-6. A damaged dictionary is refused, and a failed `pack` never costs me my list or my old dictionary.
-7. A `pack` that's given no words leaves every file as it was.
+6. A damaged dictionary is refused, and a failed `pack` or `update` never costs me a list or my old
+   dictionary.
+7. A `pack` that's given no words, or an `update` that would leave none, leaves every file as it was.
 8. With `--prose` and a list that has no invisible marks, putting some between the letters of a
    document's words never changes which words are reported, or their corrections.
 9. Every word of my list is packed whole, less only the spaces and byte order marks around it.
+10. Checking with `--add` and `--remove` gives just what checking after that `update` gives, and
+    changes no file.
+11. A removed word is never offered.
+12. If I `--add` all that `--unknown` printed, the same check reports nothing, so long as it has no
+    `--remove`.
+13. `update` gains and loses no word but those that I named.
 
 ## Other rules
 - A list may be in any order. Blank lines and repeats are ignored, and a line that isn't UTF-8 stops
   the `pack`.
 - In a list, and with `--lines`, spaces of any kind and byte order marks around a word are ignored.
-- `pack` replaces only a dictionary, which may be damaged after its first five bytes, or an empty
-  file. So it can't overwrite its own list, even one that came through a pipe.
+- `pack` and `update` replace only a dictionary, which may be damaged after its first five bytes, or an
+  empty file. So they can't overwrite a list that has words, even one that came through a pipe.
+- `--add` and `--remove` refuse a dictionary of any version, even a damaged one. Only the first list
+  that's refused is named, and the added ones are read first.
+- Removing a word takes out just that entry. With `--prose`, "Polish" still passes if "polish" is
+  accepted, and "e-mail" always does if "e" and "mail" are.
+- With `--prose`, `--unknown` leaves a word out only for one that's really printed, and not for one
+  that's left out too.
 - An empty dictionary, which an earlier version could pack, still opens.
-- `pack` prints its summary to standard error, so that `-o /dev/stdout` gives just the dictionary.
+- `pack` and `update` print their summaries to standard error, so that `-o /dev/stdout` gives just the
+  dictionary.
 - Words are compared by their characters, with no normalization, so "é" isn't "e" and an accent.
 - Sets are chosen greedily, so the file may not be the smallest possible.
 - A set has at least two endings and two stems. An ending is at most 32 bytes, and a word may be any
@@ -38,7 +53,8 @@
   matched with `--lines`.
 - A word includes the invisible marks inside it, and none at its ends. They don't count among those two
   punctuation marks. With `--lines`, all of a line's invisible marks are in its word.
-- A list keeps its invisible marks, so a line with only those isn't blank.
+- A list keeps its invisible marks, so a line with only those isn't blank. A listed word that begins or
+  ends with one passes where it's written with just the marks that it's listed with.
 - With `--prose`, a word's invisible marks are all kept or all dropped. None is ever added, so a
   listed word that has one isn't matched without it.
 - A report shows a word with its invisible marks, and each counts as a column.
@@ -50,5 +66,5 @@
   list, even with `--prose`.
 - A line of a document that isn't UTF-8 ends the check of that file. The other files are still
   checked, and the exit code is 2.
-- `check` and `endings` print control characters and direction marks as U+FFFD. `words` prints them as
-  they are, so that its output can be packed again.
+- `check` and `endings` print control characters and direction marks as U+FFFD. `words` and
+  `check --unknown` print them as they are, so that their output can be used as a list.
