@@ -1,12 +1,12 @@
-// Checks the lines of a document against a dictionary, in the way that the user asked for.
+// Checks the lines of a document against the accepted words, in the way that the user asked for.
 
 import cli
 import unicode
 import ./corrections
-import ./dictionary { Dictionary }
 import ./document
 import ./prose
 import ./slips { differ_by_slip }
+import ./vocabulary { Vocabulary }
 import ./word_list
 
 pub data Options {
@@ -23,9 +23,9 @@ pub Options is cli.Cli {
 // worth.
 const max_remembered = 1 << 16
 
-pub type Checker { packed: read Dictionary, options: Options, remembered: Map<Text, List<Text>> }
+pub type Checker { accepted: read Vocabulary, options: Options, remembered: Map<Text, List<Text>> }
   claim every typed, offered in @remembered {
-    every word in offered { @packed.accepts(word) and is_near(@options, typed, word) }
+    every word in offered { @accepted.accepts(word) and is_near(@options, typed, word) }
   }
 
 // The word is one slip from what was typed, or with --prose, from something that it may stand for.
@@ -37,42 +37,42 @@ spec fn is_near(options: Options, typed: Str, word: Str) -> Bool {
   }
 }
 
-pub fn Checker.new(packed: read Dictionary, options: Options) -> Checker {
-  Checker { packed, options, remembered: Map() }
+pub fn Checker.new(accepted: read Vocabulary, options: Options) -> Checker {
+  Checker { accepted, options, remembered: Map() }
 }
 
 // Calls `report` with each unknown word, its column and its corrections.
 pub fn Checker.check_line<E>(edit self, line: Str, report: fn(Str, Int, [Text]) fails E) fails E {
-  (packed, options) = (@packed, @options)
+  (accepted, options) = (@accepted, @options)
   if options.lines {
     word = word_list.word_on(line)
-    if not word.is_empty() and not knows(packed, options, word) {
+    if not word.is_empty() and not knows(accepted, options, word) {
       indent = unicode.split_prefix_where(line, word_list.is_padding).0
       report(word, indent.char_count() + 1, @corrections(word))
     }
   } else {
     document.each_unknown(
       line,
-      word => knows(packed, options, word),
+      word => knows(accepted, options, word),
       (word, column) => { report(word, column, @corrections(word)) },
     )
   }
 }
 
-fn knows(packed: Dictionary, options: Options, word: Str) -> Bool {
-  claim if not options.prose { result == packed.accepts(word) }
+fn knows(accepted: Vocabulary, options: Options, word: Str) -> Bool {
+  claim if not options.prose { result == accepted.accepts(word) }
 
-  packed.accepts(word)
-    or (options.prose and prose.readings(word).any(entry => packed.accepts(entry)))
+  accepted.accepts(word)
+    or (options.prose and prose.readings(word).any(entry => accepted.accepts(entry)))
 }
 
 fn Checker.corrections(edit self, word: Str) -> List<Text> {
-  claim every correction in result { @packed.accepts(correction) }
+  claim every correction in result { @accepted.accepts(correction) }
   claim every correction in result { is_near(@options, word, correction) }
 
   if @remembered.get(word) is some(offered) { return offered }
   readings: List<Text> = if @options.prose { prose.readings(word) } else { [word] }
-  offered = corrections.suggest(@packed, readings, @options.suggestions)
+  offered = corrections.suggest(@accepted, readings, @options.suggestions)
   if @remembered.size == max_remembered { @remembered.clear() }
   @remembered[word] = offered
   offered

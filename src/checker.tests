@@ -1,6 +1,8 @@
 // Compares the checker with a plain list, with and without --prose.
+import ./dictionary
 import ./packing
 import ./samples { is_one_slip }
+import ./vocabulary { Changes }
 
 // `plain` is what a key becomes without its capital or its curl.
 table Key  | typed: Char | plain: Char | is_small: Bool | is_capital: Bool {
@@ -56,7 +58,9 @@ fn compare_with_list(list: [Word], document: [Word], is_prose: Bool) {
   listed = Set.of(list.map(word => typed_text(word))).keys().sorted()
   file = packing.pack(listed.map(word => word[..]))
   packed = dictionary.open(file)
-  var speller = Checker(packed, Options { prose: is_prose, lines: true, suggestions: listed.size })
+  accepted = Vocabulary(packed, Changes {})
+  var speller =
+    Checker(accepted, Options { prose: is_prose, lines: true, suggestions: listed.size })
   for word in document + document {
     meant = markings(word, is_prose).flat_map(keys => meanings(keys, is_prose))
     verdict = speller.verdict(word)
@@ -108,13 +112,25 @@ fn glyph(pick: u8) -> Char { glyphs[Int(pick) % glyphs.size] }
 
 data Report { word: Text, column: Int, offered: List<Text> }
 
-fn reports(list: [Text], is_prose: Bool, line: Str) -> List<Report> {
+fn reports_with(list: [Text], changes: Changes, options: Options, lines: [Text]) -> List<Report> {
   listed = Set.of(list).keys().sorted()
   file = packing.pack(listed.map(word => word[..]))
   packed = dictionary.open(file)
-  var speller = Checker(packed, Options { prose: is_prose }), found = List<Report>()
-  speller.check_line(line, (word, column, offered) => found.push(Report { word, column, offered }))
+  accepted = Vocabulary(packed, changes)
+  var speller = Checker(accepted, options), found = List<Report>()
+  for line in lines {
+    speller.check_line(line, (word, column, offered) => found.push(Report {
+      word,
+      column,
+      offered,
+    }))
+  }
+
   found
+}
+
+fn reports(list: [Text], is_prose: Bool, line: Str) -> List<Report> {
+  reports_with(list, Changes {}, Options { prose: is_prose }, [line])
 }
 
 // Checks a line without its marks and with them. Each part is a glyph and the marks before it.
@@ -169,17 +185,65 @@ test "a listed word passes by itself, wherever it has invisible marks" (gaps: [L
 test "--prose drops the four invisible marks, and no other character" {
   file = packing.pack(["ab"])
   packed = dictionary.open(file)
+  accepted = Vocabulary(packed, Changes {})
   for code in 0..0x11000 {
     c = Char.of(u32(code)) else continue
-    expect knows(packed, Options { prose: true }, "a{c}b") == Mark.all.any(mark => mark.char == c)
+    expect knows(accepted, Options { prose: true }, "a{c}b") == Mark.all.any(mark => mark.char == c)
   }
 }
 
 test "the corrections stay right after the remembered ones are cleared" {
   file = packing.pack(["ab"])
   packed = dictionary.open(file)
-  var speller = Checker(packed, Options {})
+  accepted = Vocabulary(packed, Changes {})
+  var speller = Checker(accepted, Options {})
   expect speller.corrections("ba") == ["ab"]
   for n in 0..max_remembered { expect speller.corrections("too long {n}").is_empty() }
   expect speller.remembered.size == 1 and speller.corrections("ba") == ["ab"]
+}
+
+// Which of the dictionary, the added lists and the removed lists have a word.
+data Placing { is_packed: Bool, is_added: Bool, is_removed: Bool }
+
+fn expect_reports_as_if_packed(words: [(Text, Placing)], options: Options, lines: [Text]) {
+  list = words.filter(word => word.1.is_packed).map(word => word.0)
+  added = words.filter(word => word.1.is_added).map(word => word.0)
+  removed = words.filter(word => word.1.is_removed).map(word => word.0)
+  changes = Changes { added: Set.of(added), removed: Set.of(removed) }
+  found = reports_with(list, changes, options, lines)
+  left = (list + added).filter(word => not removed.has(word))
+  expect found == reports_with(left, Changes {}, options, lines)
+  expect not found.any(report => report.offered.any(word => removed.has(word)))
+}
+
+test "with my own words, the reports are those of a dictionary of the accepted words" (
+  words: List<(List<u8>, Placing)>,
+  options: Options,
+) {
+  placed = words
+    .filter(word => not word.0.is_empty())
+    .map(word => (text_of(word.0.first_items(4).map(pick => glyph(pick))), word.1))
+
+  // Each word is typed as it is, and with a slip at each end.
+  lines = placed.flat_map(word => [
+    word.0,
+    "{word.0}a",
+    text_of(word.0.char_list()[1..]),
+    "({word.0}), A{word.0}",
+  ])
+
+  expect_reports_as_if_packed(placed, options, lines)
+}
+
+test "so are they when my word is far longer than the dictionary's, or has new characters" {
+  start = "a".repeat(each(0, 20, 1020, 2000))
+  placed = [
+    ("go", Placing { is_packed: true, is_added: false, is_removed: false }),
+    ("{start}to", Placing { is_packed: each(false, true), is_added: true, is_removed: false }),
+    ("{start}tö𝒳", Placing { is_packed: false, is_added: true, is_removed: false }),
+    ("{start}tox", Placing { is_packed: each(false, true), is_added: true, is_removed: true }),
+  ]
+
+  lines = ["to𝒳", "tö", "tö𝒳𝒳", "t𝒳ö", "tox", "toy"].map(end => start + end)
+  expect_reports_as_if_packed(placed, Options {}, lines)
 }

@@ -1,9 +1,9 @@
-// Suggests corrections by undoing each possible typing slip, and asking the dictionary about the
-// result. The word list is never expanded.
+// Suggests corrections by undoing each possible typing slip, and asking whether the result is
+// accepted. The word list is never expanded.
 
 import unicode
-import ./dictionary { Dictionary }
 import ./slips { differ_by_slip }
+import ./vocabulary { Vocabulary }
 
 // A slip adds or takes away at most one character, of up to four bytes.
 const max_size_change = 4
@@ -18,8 +18,8 @@ type Slip = wrong_case | swapped | wrong_doubling | left_out | extra | wrong_let
 data Correction { word: Text, slip: Slip, changes_start: Bool }
 
 // Returns the likeliest accepted words that are one slip from any reading of what was typed.
-pub fn suggest(packed: Dictionary, readings: [Text], limit: Size) -> List<Text> {
-  claim every word in result { packed.accepts(word) }
+pub fn suggest(accepted: Vocabulary, readings: [Text], limit: Size) -> List<Text> {
+  claim every word in result { accepted.accepts(word) }
   claim every word in result {
     any typed in readings { differ_by_slip(typed, word) }
   }
@@ -29,18 +29,18 @@ pub fn suggest(packed: Dictionary, readings: [Text], limit: Size) -> List<Text> 
   if limit == 0 { return [] }
   var found = List<Correction>()
   for typed in readings {
-    invariant every each in found { packed.accepts(each.word) }
+    invariant every each in found { accepted.accepts(each.word) }
     invariant every each in found {
       any reading in readings { differ_by_slip(reading, each.word) }
     }
 
-    each_candidate(packed, typed, word => {
-      invariant every each in found { packed.accepts(each.word) }
+    each_candidate(accepted, typed, word => {
+      invariant every each in found { accepted.accepts(each.word) }
       invariant every each in found {
         any reading in readings { differ_by_slip(reading, each.word) }
       }
 
-      if packed.accepts(word) and slip_between(typed, word) is some(slip) {
+      if accepted.accepts(word) and slip_between(typed, word) is some(slip) {
         found.push(Correction {
           word,
           slip,
@@ -91,12 +91,16 @@ fn slip_between(typed: Str, meant: Str) -> Slip? {
 }
 
 // Calls `visit` with some texts, which include each accepted word that's one slip from `typed`.
-inline fn each_candidate(packed: Dictionary, typed: Str, visit: fn(Str)) {
-  if typed.size - max_size_change > packed.longest_word { return }
+inline fn each_candidate(accepted: Vocabulary, typed: Str, visit: fn(Str)) {
+  if typed.size - max_size_change > accepted.longest_word { return }
   if typed.size < long_word {
-    each_edit(typed, packed.alphabet, visit)
+    each_edit(typed, accepted.alphabet, visit)
   } else {
-    packed.each_word_of_size(typed.size - max_size_change, typed.size + max_size_change, visit)
+    accepted.each_candidate_of_size(
+      typed.size - max_size_change,
+      typed.size + max_size_change,
+      visit,
+    )
   }
 }
 

@@ -1,9 +1,12 @@
+import ./dictionary
 import ./packing
 import ./samples { Language, Piece, is_one_slip, spell }
+import ./vocabulary { Changes }
 
 fn suggested(list: Str, typed: Str, limit: Size = 10) -> Text {
   file = packing.pack(list.words().list().sorted())
-  suggest(dictionary.open(file), [typed], limit).join(" ")
+  packed = dictionary.open(file)
+  suggest(Vocabulary(packed, Changes {}), [typed], limit).join(" ")
 }
 
 test "each kind of slip is undone, in a stem, in an ending or between them" {
@@ -48,7 +51,7 @@ test "the corrections are just the listed words that are one slip away" (
   near_misses =
     words.last_items(3).flat_map(word => ["{word}s", "é{word}", word.replace("in", "ni")])
   for typed in near_misses + [spell(pieces.first_items(4))] {
-    expect suggest(packed, [typed], words.size).sorted()
+    expect suggest(Vocabulary(packed, Changes {}), [typed], words.size).sorted()
       == words.filter(word => is_one_slip(typed, word))
   }
 }

@@ -8,6 +8,7 @@ import ./checker { Checker }
 import ./dictionary { Dictionary }
 import ./overview
 import ./packing
+import ./vocabulary { Changes, Vocabulary }
 import ./word_list
 
 // All that's ever saved is a dictionary of just the words that were read, and only if there were
@@ -122,7 +123,8 @@ fn check_file(edit speller: Checker, file: Path?, name: Str) -> u8 {
 
 // A file that can't be read doesn't keep the others from being checked.
 fn check(packed: Dictionary, options: checker.Options, files: [cli.FileOrDash]) -> u8 {
-  var speller = Checker(packed, options)
+  accepted = Vocabulary(packed, Changes {})
+  var speller = Checker(accepted, options)
   if files.is_empty() { return check_file(edit speller, none, "-") }
   var exit_code = success
   for file in files {

@@ -1,0 +1,42 @@
+// The accepted words: a dictionary's and those that the user adds, less those that they remove. The
+// dictionary stays packed, and the user's words are looked up beside it.
+
+import ./dictionary { Dictionary }
+
+// The words of the user's own lists. A word may be in both sets, and then it's removed.
+pub data Changes { added: Set<Text> = Set(), removed: Set<Text> = Set() }
+
+pub type Vocabulary {
+  pub readonly packed: read Dictionary,
+  pub readonly changes: Changes,
+  pub readonly alphabet: List<Char>,  // Has every character of the accepted words.
+  pub readonly longest_word: Int,     // No accepted word has more bytes than this.
+}
+
+pub fn Vocabulary.new(packed: read Dictionary, take changes: Changes) -> Vocabulary {
+  var alphabet = Set.of(packed.alphabet), longest_word = packed.longest_word
+  for word in changes.added {
+    for c in word.chars { alphabet.add(c) }
+    longest_word = max(longest_word, word.size)
+  }
+
+  Vocabulary { packed, changes, alphabet: alphabet.keys(), longest_word }
+}
+
+pub fn Vocabulary.accepts(self, word: Str) -> Bool {
+  claim if @changes.removed.has(word) {
+    not result
+  } else {
+    result == (@packed.stores(word) or @changes.added.has(word))
+  }
+
+  (@packed.accepts(word) or @changes.added.has(word)) and not @changes.removed.has(word)
+}
+
+// Calls `visit` with some words of `least` to `most` bytes, which include all the accepted ones.
+pub fn Vocabulary.each_candidate_of_size(self, least: Int, most: Int, visit: fn(Str)) {
+  @packed.each_word_of_size(least, most, visit)
+  for word in @changes.added {
+    if least <= word.size <= most { visit(word) }
+  }
+}
