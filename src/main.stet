@@ -30,7 +30,7 @@ claim never uses files except [files.read, io.save]
 type Command =
   | pack(list: cli.FileOrDash, Pack)  // pack a list that has one word on each line
   // report the unknown words in some files, or in standard input
-  | check(dictionary: cli.File, files: List<cli.FileOrDash>, checker.Options)
+  | check(dictionary: cli.File, files: List<cli.FileOrDash>, checker.Options, Lists)
   | words(dictionary: cli.File)    // print every word that a dictionary accepts
   | endings(dictionary: cli.File)  // print the sets of endings that a dictionary has learned
 
@@ -38,7 +38,14 @@ data Pack {
   out: cli.File,  // where to save the dictionary
 }
 
+// The user's own word lists.
+data Lists {
+  add: List<cli.File>,     // accept this list's words too
+  remove: List<cli.File>,  // accept none of this list's words
+}
+
 Command is cli.Cli
+Lists is cli.Cli { add as "--add LIST", remove as "--remove LIST" }
 Pack is cli.Cli { out as "-o --out DICTIONARY" }
 
 // The exit codes.
@@ -95,6 +102,26 @@ fn pack(list: cli.FileOrDash, out: cli.File) -> u8 {
   success
 }
 
+// Returns the words of all these lists.
+fn read_lists(lists: [cli.File]) -> Set<Text> {
+  var words = Set<Text>()
+  for list in lists {
+    text = io.reader(list.path()).read_all()
+    if dictionary.has_header(text) {
+      fail BadFile { name: list.text(), problem: "this is a packed dictionary, not a word list" }
+    }
+
+    listed = word_list.parse(text) catch e { fail BadFile { name: list.text(), problem: "{e}" } }
+    for word in listed { words.add(word) }
+  }
+
+  words
+}
+
+fn read_changes(lists: Lists) -> Changes {
+  Changes { added: read_lists(lists.add), removed: read_lists(lists.remove) }
+}
+
 fn with_dictionary<E>(file: cli.File, use: fn(Dictionary) -> u8 fails E) -> u8 {
   bytes = io.read(file.path())
   opened = dictionary.open(bytes) catch e {
@@ -122,8 +149,9 @@ fn check_file(edit speller: Checker, file: Path?, name: Str) -> u8 {
 }
 
 // A file that can't be read doesn't keep the others from being checked.
-fn check(packed: Dictionary, options: checker.Options, files: [cli.FileOrDash]) -> u8 {
-  accepted = Vocabulary(packed, Changes {})
+fn check(accepted: Vocabulary, options: checker.Options, files: [cli.FileOrDash]) -> u8 {
+  claim never uses files except [files.read]
+
   var speller = Checker(accepted, options)
   if files.is_empty() { return check_file(edit speller, none, "-") }
   var exit_code = success
@@ -154,8 +182,9 @@ fn print_endings(packed: Dictionary) -> u8 {
 fn run(command: Command) -> u8 {
   match command {
     :pack(list, options) => pack(list, options.out)
-    :check(file, documents, options) =>
-      with_dictionary(file, packed => check(packed, options, documents))
+    :check(file, documents, options, lists) => with_dictionary(file, packed => {
+      check(Vocabulary(packed, read_changes(lists)), options, documents)
+    })
     :words(file) => with_dictionary(file, print_words)
     :endings(file) => with_dictionary(file, print_endings)
   }

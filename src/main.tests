@@ -280,3 +280,98 @@ test "whatever fails, the dictionary is the old one or the new one" with scenari
 test "a reader never sees half of a dictionary" with scenarios {
   with_tool(() => check_concurrent("pack other -o dict", each("words dict", "pack list -o dict")))
 }
+
+const own_files = [
+  (
+    "list",
+    "walk\nwalks\nwalked\nwalking\ntalk\ntalks\ntalked\ntalking\ncolor\ncolour\ncolours\nthe\npolish\nPolish\n",
+  ),
+  ("mine", "stalk\r\n e-mail \n\ncolour\nwalk\n"),
+  ("team", "C++\nbalk\ncafé\nstalk\n"),
+  ("banned", "colour\ntalked\npolish\nabsent\n"),
+  ("empty", ""),
+]
+
+const own_lists = "--remove banned --add mine --add team"
+const own_text = "stalk stalks e-mail C++ colour talks talked\nalk cafe colouur\n"
+const own_reports = """
+  -:1:7: stalks -> stalk, talks
+  -:1:25: colour -> colours, color
+  -:1:38: talked -> walked
+  -:2:1: alk -> balk, talk
+  -:2:5: cafe -> café
+  -:2:10: colouur
+
+  """
+
+// Runs a test's commands on a machine that has a dictionary, and some lists of my own.
+fn with_own_lists(scene: fn()) {
+  with_tool(() => {
+    for (name, text) in own_files { write_file(name, text) }
+    expect run_command("pack list -o dict").exit_code == 0
+    scene()
+  })
+}
+
+fn expect_no_file_changes(scene: fn()) {
+  before = main_host().edit_disk(disk => copy disk.files)
+  scene()
+  expect main_host().edit_disk(disk => copy disk.files) == before
+}
+
+test "check accepts the words that I add, less those that I remove, in any order" with scenarios {
+  lists = each(own_lists, "--add team --remove empty --add mine --remove banned --add banned")
+  with_own_lists(() => expect_no_file_changes(() => {
+    expect run_command("check dict {lists} -n 2", input: own_text)
+      == CommandResult { exit_code: 1, stdout: own_reports }
+  }))
+}
+
+test "my own words count with --prose and with --lines" with scenarios {
+  with_own_lists(() => {
+    text = "STALK E-mail Polish polish\nColour tallked twalked\n"
+    expect run_command(
+      "check dict --prose -n 1 --add mine --add empty --remove banned",
+      input: text,
+    )
+      == CommandResult {
+        exit_code: 1,
+        stdout: "-:1:21: polish -> Polish\n-:2:1: Colour -> colours\n-:2:8: tallked\n"
+          + "-:2:16: twalked -> walked\n",
+      }
+
+    expect run_command("check dict --lines {own_lists}", input: "C++\ne-mial\ntalked\n").stdout
+      == "-:2:1: e-mial -> e-mail\n-:3:1: talked -> walked\n"
+  })
+}
+
+test "with every word removed, every word is reported" with scenarios {
+  with_own_lists(() => {
+    expect run_command("check dict --remove list", input: "walk")
+      == CommandResult { exit_code: 1, stdout: "-:1:1: walk\n" }
+  })
+}
+
+test "a bad list is named, and nothing is checked" with scenarios {
+  command = "check dict --add mine {each("--add", "--remove")}"
+  with_own_lists(() => {
+    write_file("latin1", ['a', '\n', 0xe9])
+    write_file("newer", concat(["STEM", [2]]))
+    expect run_command("{command} missing other") == refusal("missing: no such file or folder")
+    expect run_command("{command} latin1 other") == refusal("latin1: line 2 isn't UTF-8")
+    for name in ["dict", "newer"] {
+      expect run_command("{command} {name}", input: "wlak\n")
+        == refusal("{name}: this is a packed dictionary, not a word list")
+    }
+
+    from_input = run_command("{command} - other", input: "a\n")
+    expect from_input.exit_code == 2 and from_input.stdout == ""
+  })
+}
+
+test "a list of mine may begin with the word STEM" with scenarios {
+  with_own_lists(() => {
+    write_file("mine", each("STEM", "STEM\n", "STEM\t\n"))
+    expect run_command("check dict --add mine", input: "STEM") == CommandResult {}
+  })
+}
