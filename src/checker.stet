@@ -13,6 +13,7 @@ pub data Options {
   prose: Bool = false,    // allow for capitals, curly apostrophes and invisible marks
   lines: Bool = false,    // take each whole line as one word
   suggestions: Size = 5,  // offer at most N corrections for a word
+  unknown: Bool = false,  // print just the unknown words, once each, the commonest first
 }
 
 pub Options is cli.Cli {
@@ -44,18 +45,24 @@ pub fn Checker.new(accepted: read Vocabulary, options: Options) -> Checker {
 // Calls `report` with each unknown word, its column and its corrections.
 pub fn Checker.check_line<E>(edit self, line: Str, report: fn(Str, Int, [Text]) fails E) fails E {
   (accepted, options) = (@accepted, @options)
+  each_unknown(accepted, options, line, (word, column) => report(word, column, @corrections(word)))
+}
+
+// Calls `report` with each unknown word and its column, and works out no corrections.
+pub fn each_unknown<E>(
+  accepted: Vocabulary,
+  options: Options,
+  line: Str,
+  report: fn(Str, Int) fails E,
+) fails E {
   if options.lines {
     word = word_list.word_on(line)
     if not word.is_empty() and not knows(accepted, options, word) {
       indent = unicode.split_prefix_where(line, word_list.is_padding).0
-      report(word, indent.char_count() + 1, @corrections(word))
+      report(word, indent.char_count() + 1)
     }
   } else {
-    document.each_unknown(
-      line,
-      word => knows(accepted, options, word),
-      (word, column) => { report(word, column, @corrections(word)) },
-    )
+    document.each_unknown(line, word => knows(accepted, options, word), report)
   }
 }
 

@@ -8,6 +8,7 @@ import ./checker { Checker }
 import ./dictionary { Dictionary }
 import ./overview
 import ./packing
+import ./unknown_words
 import ./vocabulary { Changes, Vocabulary }
 import ./word_list
 
@@ -131,12 +132,34 @@ fn with_dictionary<E>(file: cli.File, use: fn(Dictionary) -> u8 fails E) -> u8 {
   use(opened)
 }
 
-// Checks standard input if the file is none.
-fn check_file(edit speller: Checker, file: Path?, name: Str) -> u8 {
-  var exit_code = success, line_number = 0
-  io.with_stdout(add => io.reader_or_stdin(file).each_line(bytes => {
+// Calls `visit` with each line and its number. Reads standard input if the file is none.
+fn each_line<E>(file: Path?, name: Str, visit: fn(Str, Int) fails E) {
+  var line_number = 0
+  io.reader_or_stdin(file).each_line(bytes => {
     line_number += 1
     line = bytes.utf8() else fail BadFile { name, problem: "line {line_number} isn't UTF-8" }
+    visit(line, line_number)
+  })
+}
+
+// Returns the worst exit code. A file that can't be read doesn't keep the others from being
+// checked.
+fn each_document(
+  files: [cli.FileOrDash],
+  visit: fn(Path?, Str) -> u8 fails BadFile | io.Error,
+) -> u8 {
+  if files.is_empty() { return reporting(() => visit(none, "-")) }
+  var exit_code = success
+  for file in files {
+    exit_code = max(exit_code, reporting(() => visit(file.path(), file.text())))
+  }
+
+  exit_code
+}
+
+fn check_file(edit speller: Checker, file: Path?, name: Str) -> u8 {
+  var exit_code = success
+  io.with_stdout(add => each_line(file, name, (line, line_number) => {
     speller.check_line(line, (word, column, offered) => {
       exit_code = found_unknown
       advice = if offered.is_empty() { "" } else { " -> {offered.join(", ")}" }
@@ -148,18 +171,33 @@ fn check_file(edit speller: Checker, file: Path?, name: Str) -> u8 {
   exit_code
 }
 
-// A file that can't be read doesn't keep the others from being checked.
+fn print_unknown(accepted: Vocabulary, options: checker.Options, files: [cli.FileOrDash]) -> u8 {
+  var counts = Map<Text, Int>()
+  exit_code = each_document(files, (file, name) => {
+    each_line(file, name, (line, _) => {
+      checker.each_unknown(accepted, options, line, (word, _) => counts.increment(word))
+    })
+
+    if counts.is_empty() { success } else { found_unknown }
+  })
+
+  // No character is replaced, so that the output can be given to --add.
+  io.with_stdout(
+    add => for word in unknown_words.ranked(counts) {
+      add(word)
+      add("\n")
+    }
+  )
+
+  exit_code
+}
+
 fn check(accepted: Vocabulary, options: checker.Options, files: [cli.FileOrDash]) -> u8 {
   claim never uses files except [files.read]
 
+  if options.unknown { return print_unknown(accepted, options, files) }
   var speller = Checker(accepted, options)
-  if files.is_empty() { return check_file(edit speller, none, "-") }
-  var exit_code = success
-  for file in files {
-    exit_code = max(exit_code, reporting(() => check_file(edit speller, file.path(), file.text())))
-  }
-
-  exit_code
+  each_document(files, (file, name) => check_file(edit speller, file, name))
 }
 
 fn print_words(packed: Dictionary) -> u8 {

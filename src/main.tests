@@ -375,3 +375,82 @@ test "a list of mine may begin with the word STEM" with scenarios {
     expect run_command("check dict --add mine", input: "STEM") == CommandResult {}
   })
 }
+
+test "--unknown prints one list for all of the files, whatever -n is" with scenarios {
+  command = "check dict --unknown {each("", "-n 0", "-n 1")}"
+  with_tool(() => expect_no_file_changes(() => {
+    expect run_command("{command} other - other", input: "wlak Go a\nzoo, walk zoo")
+      == CommandResult { exit_code: 1, stdout: "a\nzoo\nGo\nwlak\n" }
+    expect run_command("{command} other list") == CommandResult { exit_code: 1, stdout: "a\n" }
+    expect run_command(command, input: "go, walk!\n") == CommandResult {}
+  }))
+}
+
+test "--unknown replaces no character" with scenarios {
+  with_tool(() => {
+    expect run_command("check dict --unknown", input: "x\u{200e}y").stdout == "x\u{200e}y\n"
+    expect run_command("check dict --unknown --lines", input: " a\rb\u{1b}\t42 \r\ngo\n").stdout
+      == "a\rb\u{1b}\t42\n"
+  })
+}
+
+test "--unknown still prints what it found when a document fails" with scenarios {
+  latin1: List<u8> = ['b', '\n', 0xe9, '\n', 'c']
+  with_tool(() => {
+    write_file("latin1", latin1)
+    expect run_command("check dict --unknown missing latin1 other") == CommandResult {
+      exit_code: 2,
+      stdout: "a\nb\n",
+      stderr: "stemspell: missing: no such file or folder\nstemspell: latin1: line 2 isn't UTF-8\n",
+    }
+
+    expect run_command("check dict --unknown", input: latin1)
+      == CommandResult { ..refusal("-: line 2 isn't UTF-8"), stdout: "b\n" }
+  })
+}
+
+// Pieces that matter in finding a word, in --prose, or in reading a list.
+const scraps = [
+  "go",
+  "Go",
+  "GO",
+  "a",
+  "A",
+  "Σ",
+  "İ",
+  "1",
+  "'",
+  "’",
+  "-",
+  "+",
+  "—",
+  "\u{ad}",
+  "\u{200e}",
+  "\u{200d}",
+  "\u{301}",
+  "\u{feff}",
+  "\u{a0}",
+  "\u{85}",
+  "\u{1b}",
+  "\r",
+  " ",
+  " ",
+  "\n",
+  "\n",
+]
+
+fn scrawl(picks: [u8]) -> Text {
+  picks.map(pick => copy scraps[Int(pick) % scraps.size]).join("")
+}
+
+test "once I add what --unknown printed, nothing is reported" (picks: List<u8>) with scenarios {
+  command = "check dict text --add mine {each("", "--prose")} {each("", "--lines")}"
+  with_tool(() => {
+    write_file("text", scrawl(picks))
+    write_file("mine", "a-a\nA+\n")
+    found = run_command("{command} --unknown")
+    expect found.exit_code == run_command(command).exit_code
+    write_file("found", found.stdout)
+    expect run_command("{command} --add found") == CommandResult {}
+  })
+}
