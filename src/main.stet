@@ -183,7 +183,7 @@ fn print_unknown(accepted: Vocabulary, options: checker.Options, files: [cli.Fil
 
   // No character is replaced, so that the output can be given to --add.
   io.with_stdout(
-    add => for word in unknown_words.ranked(counts) {
+    add => for word in unknown_words.ranked(counts, options.prose) {
       add(word)
       add("\n")
     }

@@ -410,37 +410,12 @@ test "--unknown still prints what it found when a document fails" with scenarios
 }
 
 // Pieces that matter in finding a word, in --prose, or in reading a list.
-const scraps = [
-  "go",
-  "Go",
-  "GO",
-  "a",
-  "A",
-  "Σ",
-  "İ",
-  "1",
-  "'",
-  "’",
-  "-",
-  "+",
-  "—",
-  "\u{ad}",
-  "\u{200e}",
-  "\u{200d}",
-  "\u{301}",
-  "\u{feff}",
-  "\u{a0}",
-  "\u{85}",
-  "\u{1b}",
-  "\r",
-  " ",
-  " ",
-  "\n",
-  "\n",
-]
+const scraps = "go|Go|GO|a|A|Σ|İ|1|'|’|-|+|—|\u{ad}|\u{200e}|\u{200d}|\u{301}|\u{feff}|\u{a0}"
+  + "|\u{85}|\u{1b}|\r| | |\n|\n"
 
 fn scrawl(picks: [u8]) -> Text {
-  picks.map(pick => copy scraps[Int(pick) % scraps.size]).join("")
+  pieces = scraps.split('|').list()
+  picks.map(pick => pieces[Int(pick) % pieces.size]).join("")
 }
 
 test "once I add what --unknown printed, nothing is reported" (picks: List<u8>) with scenarios {
@@ -452,5 +427,16 @@ test "once I add what --unknown printed, nothing is reported" (picks: List<u8>) 
     expect found.exit_code == run_command(command).exit_code
     write_file("found", found.stdout)
     expect run_command("{command} --add found") == CommandResult {}
+  })
+}
+
+test "--unknown --prose prints only the plainest spelling, and heeds my lists" with scenarios {
+  with_own_lists(() => {
+    write_file("a", "Stet STET Stet zebra The Ada\nzebra stet Stalk\n")
+    write_file("b", "colour zebra ADA x\u{200e}y colour apple\n")
+    expect run_command("check dict --unknown --prose {own_lists} a missing b") == CommandResult {
+      ..refusal("missing: no such file or folder"),
+      stdout: "zebra\ncolour\nAda\napple\nstet\nx\u{200e}y\n",
+    }
   })
 }

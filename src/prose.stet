@@ -29,6 +29,16 @@ pub fn readings(word: Str) -> List<Text> {
   found
 }
 
+// Counts a word's capitals, curly apostrophes and invisible marks. Its other readings have fewer.
+pub fn count_forgivable(word: Str) -> Int {
+  var count = 0
+  for c in word.chars {
+    if unicode.lower_char(c) != c or c == '’' or invisible.is_mark(c) { count += 1 }
+  }
+
+  count
+}
+
 expect readings("walk") == ["walk"]
 expect readings("wALK") == ["wALK"]
 expect readings("WaLK") == ["WaLK", "waLK"]
