@@ -256,15 +256,26 @@ pub fn Dictionary.each_stem<E>(self, visit: fn(stem_table.Entry) fails E) fails 
   @stems.each_entry(visit)
 }
 
+// Spells out every word, in the order of the stems.
+pub fn Dictionary.words(self) -> List<Text> {
+  var words = List<Text>()
+  @each_stem(entry => {
+    for ending in @sets[entry.set] { words.push(joined(entry.stem, ending)) }
+  })
+
+  words
+}
+
+fn joined(stem: [u8], ending: [u8]) -> Text {
+  concat([stem, ending]).into_text() else panic("the text was checked when the file was opened")
+}
+
 // Calls `visit` with each word that has from `least` to `most` bytes, and spells out no others.
 pub fn Dictionary.each_word_of_size(self, least: Int, most: Int, visit: fn(Str)) {
   @each_stem(entry => {
     if entry.stem.size + @endings.longest < least { return }
     for ending in @sets[entry.set] {
-      if least <= entry.stem.size + ending.size <= most {
-        word = concat([entry.stem, ending])
-        visit(word.utf8() else panic("the text was checked when the file was opened"))
-      }
+      if least <= entry.stem.size + ending.size <= most { visit(joined(entry.stem, ending)) }
     }
   })
 }

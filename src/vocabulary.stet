@@ -40,3 +40,21 @@ pub fn Vocabulary.each_candidate_of_size(self, least: Int, most: Int, visit: fn(
     if least <= word.size <= most { visit(word) }
   }
 }
+
+// Spells out each accepted word once, in the order of their bytes.
+pub fn Vocabulary.words(self) -> List<Text> {
+  var words = @packed.words()
+  words.append(@changes.added.keys())
+  words.retain(word => not @changes.removed.has(word))
+  words.sort()
+  words.dedup()
+  words
+}
+
+// Counts the accepted words that the dictionary doesn't have.
+pub fn Vocabulary.count_gained(self) -> Int {
+  @changes.added.count(word => @accepts(word) and not @packed.accepts(word))
+}
+
+// Counts the dictionary's words that aren't accepted.
+pub fn Vocabulary.count_lost(self) -> Int { @changes.removed.count(word => @packed.accepts(word)) }

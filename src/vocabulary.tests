@@ -1,4 +1,7 @@
+import ./layout { Layout }
 import ./packing
+import ./samples { Language }
+import ./stem_table { Entry }
 
 test "words are added and removed exactly, and removing wins" {
   file = packing.pack(["Polish", "polish", "talk", "talked", "talks", "walk", "walked", "walks"])
@@ -10,4 +13,38 @@ test "words are added and removed exactly, and removing wins" {
 
   expect accepted.accepts(each("stalk", "walk", "talk", "talks", "walked", "Polish"))
   expect not accepted.accepts(each("stalks", "Stalk", "talked", "polish", "both", "absent", ""))
+}
+
+test "the words and the counts are those of plain lists" (
+  language: Language,
+  placings: List<(Bool, Bool, Bool)>,
+) {
+  var before = List<Text>(), changes = Changes {}
+  for at, word in language.words() {
+    (is_packed, is_added, is_removed) = placings.get(at) else (true, false, false)
+    if is_packed { before.push(word) }
+    if is_added { changes.added.add(word) }
+    if is_removed { changes.removed.add(word) }
+  }
+
+  after = language.words().filter(word => {
+    (before.has(word) or changes.added.has(word)) and not changes.removed.has(word)
+  })
+
+  file = packing.pack(before.map(word => word[..]))
+  packed = dictionary.open(file)
+  accepted = Vocabulary(packed, changes)
+  expect accepted.words() == after
+  expect accepted.count_gained() == after.count(word => not before.has(word))
+  expect accepted.count_lost() == before.count(word => not after.has(word))
+}
+
+test "a word that a file stores twice comes out once" {
+  file = dictionary.encode(Layout {
+    sets: [[""], ["", "s"]],
+    entries: [Entry { stem: "a", set: 1 }, Entry { stem: "as", set: 0 }],
+  })
+
+  packed = dictionary.open(file)
+  expect Vocabulary(packed, Changes {}).words() == ["a", "as"]
 }
