@@ -12,24 +12,18 @@ import ./unknown_words
 import ./vocabulary { Changes, Vocabulary }
 import ./word_list
 
-// All that's ever saved is a dictionary of just the words that were read, and only if there were
-// some. It's saved in one step.
-claim before io.save(_, saved, _) {
-  any io.Reader.read_all(_, _) returned text {
-    word_list.parse(text) returns words
-      and not words.is_empty()
-      and packing.accepts_just(saved, words)
-  }
-}
+// Only `pack` and `update` save anything, and their own claims say what. It's saved in one step.
+claim never uses files except [files.read, io.save]
+claim never uses io.save except [pack, update]
 
 // It's only saved where nothing else would be lost.
 claim before io.save(path, _, _) { is_replaceable(path) returned true }
 
-claim never uses files except [files.read, io.save]
-
 // A spelling checker that packs a word list as stems and shared sets of endings.
 type Command =
   | pack(list: cli.FileOrDash, Pack)  // pack a list that has one word on each line
+  // add words to a dictionary or remove some, and pack it again
+  | update(dictionary: cli.File, Pack, Lists)
   // report the unknown words in some files, or in standard input
   | check(dictionary: cli.File, files: List<cli.FileOrDash>, checker.Options, Lists)
   | words(dictionary: cli.File)    // print every word that a dictionary accepts
@@ -57,9 +51,13 @@ const trouble: u8 = 2
 // Something is wrong with a file that the user named.
 data BadFile { name: Text, problem: Text }
 
+fn overwrites_list(out: cli.File) -> BadFile {
+  BadFile { name: out.text(), problem: "the dictionary would overwrite the word list" }
+}
+
 // Refuses a list that's the output file too, even if it comes by `< file`.
 fn open_list(list: cli.FileOrDash, out: cli.File) -> io.Reader {
-  clash = BadFile { name: out.text(), problem: "the dictionary would overwrite the word list" }
+  clash = overwrites_list(out)
   if list.path() is some(path) {
     if io.is_same_file(path, out.path()) { fail clash }
     return io.reader(path)
@@ -78,7 +76,26 @@ fn is_replaceable(path: Path) -> Bool {
   dictionary.has_header(header)
 }
 
+fn save(out: cli.File, file: [u8]) {
+  path = out.path()
+  if not is_replaceable(path) {
+    problem = "this isn't a packed dictionary, so it won't be replaced"
+    fail BadFile { name: out.text(), problem }
+  }
+
+  io.save(path, file)
+}
+
 fn pack(list: cli.FileOrDash, out: cli.File) -> u8 {
+  // All that's saved is a dictionary of just the words that were read, and only if there were some.
+  claim before io.save(_, saved, _) {
+    any io.Reader.read_all(_, _) returned text {
+      word_list.parse(text) returns words
+        and not words.is_empty()
+        and packing.accepts_just(saved, words)
+    }
+  }
+
   // The dictionary may be going to /dev/stdout, where anything printed would damage it.
   claim never uses Stdout
 
@@ -89,13 +106,7 @@ fn pack(list: cli.FileOrDash, out: cli.File) -> u8 {
   }
 
   file = packing.pack(words)
-  path = out.path()
-  if not is_replaceable(path) {
-    problem = "this isn't a packed dictionary, so it won't be replaced"
-    fail BadFile { name: out.text(), problem }
-  }
-
-  io.save(path, file)
+  save(out, file)
   io.print_error(
     "packed {words.size.with_noun("word", "words")} from {text.size} bytes into {file.size}"
   )
@@ -130,6 +141,30 @@ fn with_dictionary<E>(file: cli.File, use: fn(Dictionary) -> u8 fails E) -> u8 {
   }
 
   use(opened)
+}
+
+fn update(source: cli.File, out: cli.File, lists: Lists) -> u8 {
+  claim never uses Stdout
+
+  changes = read_changes(lists)
+  for list in lists.add + lists.remove {
+    if io.is_same_file(list.path(), out.path()) { fail overwrites_list(out) }
+  }
+
+  with_dictionary(source, packed => {
+    accepted = Vocabulary(packed, changes)
+    words = accepted.words()
+    if words.is_empty() {
+      fail BadFile { name: source.text(), problem: "no words would be left" }
+    }
+
+    save(out, packing.pack(words.map(word => word[..])))
+    io.print_error(
+      "added {accepted.count_gained()}, removed {accepted.count_lost()}, total {words.size}"
+    )
+
+    success
+  })
 }
 
 // Calls `visit` with each line and its number. Reads standard input if the file is none.
@@ -220,6 +255,7 @@ fn print_endings(packed: Dictionary) -> u8 {
 fn run(command: Command) -> u8 {
   match command {
     :pack(list, options) => pack(list, options.out)
+    :update(file, options, lists) => update(file, options.out, lists)
     :check(file, documents, options, lists) => with_dictionary(file, packed => {
       check(Vocabulary(packed, read_changes(lists)), options, documents)
     })
