@@ -38,6 +38,9 @@
   accepted, and "e-mail" always does if "e" and "mail" are.
 - With `--prose`, `--unknown` leaves a word out only for one that's really printed, and not for one
   that's left out too.
+- If another run replaces OUT's dictionary during an `update`, the `update` starts over, so two at once
+  keep each other's words. A `pack` that saves just as an `update` does may fail with "it's busy", or
+  in the last instant be overwritten.
 - An empty dictionary, which an earlier version could pack, still opens.
 - `pack` and `update` print their summaries to standard error, so that `-o /dev/stdout` gives just the
   dictionary.

@@ -1,6 +1,7 @@
 // The command line. Only this module reads or writes files.
 
 import cli
+import file_changes { Snapshot }
 import io
 import printf
 import system
@@ -13,11 +14,12 @@ import ./vocabulary { Changes, Vocabulary }
 import ./word_list
 
 // Only `pack` and `update` save anything, and their own claims say what. It's saved in one step.
-claim never uses files except [files.read, io.save]
-claim never uses io.save except [pack, update]
+claim never uses files except [files.read, io.save, Snapshot.replace_if_unchanged]
+claim never uses files except [files.read, pack, update]
 
 // It's only saved where nothing else would be lost.
 claim before io.save(path, _, _) { is_replaceable(path) returned true }
+claim before Snapshot.replace_if_unchanged(_, path, _, _) { is_replaceable(path) returned true }
 
 // A spelling checker that packs a word list as stems and shared sets of endings.
 type Command =
@@ -76,14 +78,14 @@ fn is_replaceable(path: Path) -> Bool {
   dictionary.has_header(header)
 }
 
-fn save(out: cli.File, file: [u8]) {
+fn replaceable_path(out: cli.File) -> Path {
   path = out.path()
   if not is_replaceable(path) {
     problem = "this isn't a packed dictionary, so it won't be replaced"
     fail BadFile { name: out.text(), problem }
   }
 
-  io.save(path, file)
+  path
 }
 
 fn pack(list: cli.FileOrDash, out: cli.File) -> u8 {
@@ -96,6 +98,8 @@ fn pack(list: cli.FileOrDash, out: cli.File) -> u8 {
     }
   }
 
+  claim never uses files except [files.read, io.save]
+
   // The dictionary may be going to /dev/stdout, where anything printed would damage it.
   claim never uses Stdout
 
@@ -106,7 +110,7 @@ fn pack(list: cli.FileOrDash, out: cli.File) -> u8 {
   }
 
   file = packing.pack(words)
-  save(out, file)
+  io.save(replaceable_path(out), file)
   io.print_error(
     "packed {words.size.with_noun("word", "words")} from {text.size} bytes into {file.size}"
   )
@@ -143,6 +147,34 @@ fn with_dictionary<E>(file: cli.File, use: fn(Dictionary) -> u8 fails E) -> u8 {
   use(opened)
 }
 
+// Returns what the file holds now, if it's a dictionary.
+fn snapshot_dictionary(path: Path) -> Snapshot? {
+  target = try io.stat(path)
+  if target.kind != :file or target.size == 0 or not is_replaceable(path) { return none }
+  file_changes.snapshot(path)
+}
+
+fn save_updated(source: cli.File, out: cli.File, changes: Changes) -> u8 {
+  // OUT may be the source, so this has to come before that's read.
+  seen = snapshot_dictionary(out.path())
+  with_dictionary(source, packed => {
+    accepted = Vocabulary(packed, changes)
+    words = accepted.words()
+    if words.is_empty() {
+      fail BadFile { name: source.text(), problem: "no words would be left" }
+    }
+
+    file = packing.pack(words.map(word => word[..]))
+    path = replaceable_path(out)
+    if seen is some(before) { before.replace_if_unchanged(path, file) } else { io.save(path, file) }
+    io.print_error(
+      "added {accepted.count_gained()}, removed {accepted.count_lost()}, total {words.size}"
+    )
+
+    success
+  })
+}
+
 fn update(source: cli.File, out: cli.File, lists: Lists) -> u8 {
   claim never uses Stdout
 
@@ -151,20 +183,10 @@ fn update(source: cli.File, out: cli.File, lists: Lists) -> u8 {
     if io.is_same_file(list.path(), out.path()) { fail overwrites_list(out) }
   }
 
-  with_dictionary(source, packed => {
-    accepted = Vocabulary(packed, changes)
-    words = accepted.words()
-    if words.is_empty() {
-      fail BadFile { name: source.text(), problem: "no words would be left" }
-    }
-
-    save(out, packing.pack(words.map(word => word[..])))
-    io.print_error(
-      "added {accepted.count_gained()}, removed {accepted.count_lost()}, total {words.size}"
-    )
-
-    success
-  })
+  // If another run replaces OUT meanwhile, this one starts over, so as not to undo its work.
+  loop {
+    return save_updated(source, out, changes) catch io.Error { reason: :changed, .. } { continue }
+  }
 }
 
 // Calls `visit` with each line and its number. Reads standard input if the file is none.

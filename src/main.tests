@@ -540,3 +540,23 @@ test "checking with my lists gives what checking after the update gives" (
 test "whatever fails in an update, the dictionary is the old one or the new one" with scenarios {
   with_tool(() => check_all_or_nothing("update dict -o dict --add other", reads: ["words dict"]))
 }
+
+test "two updates of one dictionary keep each other's changes" with scenarios {
+  with_own_lists(
+    () => check_concurrent(
+      "update dict -o dict --add mine",
+      each(
+        "update dict -o ./dict --remove banned",
+        "update dict -o fresh --add team",
+        "words dict",
+      ),
+    )
+  )
+}
+
+test "an update doesn't undo a pack that runs meanwhile" with scenarios {
+  // A pack that comes just as the update is writing gives way, and says so.
+  with_own_lists(() => {
+    check_concurrent("update dict -o dict --add mine", "pack team -o dict", busy: ["it's busy"])
+  })
+}

@@ -44,6 +44,39 @@ cmp dict redirected
 "$PROGRAM" pack list -o /dev/stdout 2> err | cat > piped
 cmp dict piped
 
+# My own list may be a pipe, and an updated dictionary may go down one.
+printf '%s\n' stalk > mine
+echo stalk | expect_exit 0 "$PROGRAM" check dict mine --add /dev/stdin
+cat list mine | "$PROGRAM" pack - -o expected 2> err
+"$PROGRAM" update dict --add mine -o /dev/stdout 2> err | cat > piped
+cmp expected piped
+"$PROGRAM" update dict --add mine -o /dev/stdout 2> err > redirected
+cmp expected redirected
+
+# A link to an empty list isn't overwritten, and one to a dictionary is followed.
+: > empty
+ln -s empty soft
+ln empty hard
+for name in soft hard; do
+  expect_exit 2 "$PROGRAM" update dict --remove empty -o "$name"
+  expect_text err 'would overwrite the word list'
+done
+cp dict target
+ln -s target link
+expect_exit 0 "$PROGRAM" update link --add mine -o link
+[ -L link ]
+cmp expected target
+
+# Updates that run at once lose none of each other's words.
+cp dict shared
+for n in 1 2 3 4 5 6 7 8; do
+  echo "word$n" > "mine$n"
+  "$PROGRAM" update shared --add "mine$n" -o shared 2> "err$n" &
+done
+wait
+cat list mine[1-8] | "$PROGRAM" pack - -o expected 2> err
+cmp expected shared
+
 expect_exit 2 "$PROGRAM" words missing
 expect_text err 'no such file or folder'
 
