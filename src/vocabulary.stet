@@ -23,15 +23,18 @@ pub fn Vocabulary.new(packed: read Dictionary, take changes: Changes) -> Vocabul
   Vocabulary { packed, changes, alphabet: alphabet.keys(), longest_word }
 }
 
-pub fn Vocabulary.accepts(self, word: Str) -> Bool {
+pub inline fn Vocabulary.accepts(self, word: Str) -> Bool {
   claim if @changes.removed.has(word) {
     not result
   } else {
     result == (@packed.stores(word) or @changes.added.has(word))
   }
 
-  (@packed.accepts(word) or @changes.added.has(word)) and not @changes.removed.has(word)
+  (@packed.accepts(word) or is_in(@changes.added, word)) and not is_in(@changes.removed, word)
 }
+
+// Each correction takes hundreds of lookups, so those in an empty set shouldn't even cost a call.
+inline fn is_in(words: Set<Text>, word: Str) -> Bool { not words.is_empty() and words.has(word) }
 
 // Calls `visit` with some words of `least` to `most` bytes, which include all the accepted ones.
 pub fn Vocabulary.each_candidate_of_size(self, least: Int, most: Int, visit: fn(Str)) {
