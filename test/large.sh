@@ -46,3 +46,24 @@ head -n 20000 unlisted | "$PROGRAM" check dict > report || code=$?
 sed -n 's/.* -> //p' report | tr -d ',' | tr ' ' '\n' | sort -u > offered
 [ -s offered ]
 [ -z "$(comm -23 offered listed)" ]
+
+# --unknown lists the same forms, and adding them leaves nothing to report.
+code=0
+"$PROGRAM" check dict regular --unknown > unknown || code=$?
+[ "$code" = 1 ]
+sort unknown | cmp - unlisted
+"$PROGRAM" check dict regular --add unknown
+
+# An update gives the file that pack would, and the same reports as my lists did.
+awk 'NR % 500 == 0' unlisted > mine
+awk 'NR % 500 == 0' listed > banned
+head -n 20000 regular | cat - mine banned > document
+code=0
+"$PROGRAM" check dict document --add mine --remove banned > before || code=$?
+[ "$code" = 1 ]
+"$PROGRAM" update dict -o dict --add mine --remove banned 2> summary
+sort listed mine | comm -23 - banned > accepted
+echo "added $(grep -c . mine), removed $(grep -c . banned), total $(grep -c . accepted)" | cmp - summary
+"$PROGRAM" pack accepted -o expected
+cmp dict expected
+"$PROGRAM" check dict document | cmp - before
