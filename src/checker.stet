@@ -75,6 +75,7 @@ fn knows(accepted: Vocabulary, options: Options, word: Str) -> Bool {
 
 fn Checker.corrections(edit self, word: Str) -> List<Text> {
   claim every correction in result { @accepted.accepts(correction) }
+  claim every correction in result { not @accepted.changes.removed.has(correction) }
   claim every correction in result { is_near(@options, word, correction) }
 
   if @remembered.get(word) is some(offered) { return offered }

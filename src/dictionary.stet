@@ -258,15 +258,19 @@ pub fn Dictionary.each_stem<E>(self, visit: fn(stem_table.Entry) fails E) fails 
 
 // Spells out every word, in the order of the stems.
 pub fn Dictionary.words(self) -> List<Text> {
-  var words = List<Text>()
-  @each_stem(entry => {
-    for ending in @sets[entry.set] { words.push(joined(entry.stem, ending)) }
-  })
+  claim every word in result { not word.is_empty() and @stores(word) }
+  claim every text: [u8] {
+    if @stores(text) {
+      any word in result { word.bytes == text }
+    }
+  }
 
-  words
+  @stems.unpack().flat_map(row => @sets[row.set].map(ending => joined(row.stem, ending)))
 }
 
 fn joined(stem: [u8], ending: [u8]) -> Text {
+  claim result.bytes == stem + ending
+
   concat([stem, ending]).into_text() else panic("the text was checked when the file was opened")
 }
 

@@ -120,6 +120,8 @@ fn pack(list: cli.FileOrDash, out: cli.File) -> u8 {
 
 // Returns the words of all these lists.
 fn read_lists(lists: [cli.File]) -> Set<Text> {
+  claim if succeeds { not result.has("") }
+
   var words = Set<Text>()
   for list in lists {
     text = io.reader(list.path()).read_all()
@@ -154,7 +156,25 @@ fn snapshot_dictionary(path: Path) -> Snapshot? {
   file_changes.snapshot(path)
 }
 
+// The file accepts the words of the dictionary that was read, with just these changes, and has
+// some.
+spec fn is_updated(saved: [u8], changes: Changes) -> Bool {
+  any io.read(_, _) returned source {
+    dictionary.open(source) returns before
+      and dictionary.open(saved) returns after
+      and (every text: [u8] {
+        after.accepts(text) == vocabulary.is_accepted(before, changes, text)
+      })
+      and any text: [u8] { after.accepts(text) }
+  }
+}
+
 fn save_updated(source: cli.File, out: cli.File, changes: Changes) -> u8 {
+  proved require not changes.added.has("")
+  claim before io.save(_, saved, _) { is_updated(saved, changes) }
+  claim before Snapshot.replace_if_unchanged(_, _, saved, _) { is_updated(saved, changes) }
+  claim never uses files except [files.read, io.save, Snapshot.replace_if_unchanged]
+
   // OUT may be the source, so this has to come before that's read.
   seen = snapshot_dictionary(out.path())
   with_dictionary(source, packed => {
@@ -164,7 +184,12 @@ fn save_updated(source: cli.File, out: cli.File, changes: Changes) -> u8 {
       fail BadFile { name: source.text(), problem: "no words would be left" }
     }
 
-    file = packing.pack(words.map(word => word[..]))
+    file = packing.pack_texts(words)
+    prove dictionary.open(file) returns after and after.accepts(words[0])
+    prove dictionary.open(file) returns after and every text: [u8] {
+      after.accepts(text) == vocabulary.is_accepted(packed, changes, text)
+    }
+
     path = replaceable_path(out)
     if seen is some(before) { before.replace_if_unchanged(path, file) } else { io.save(path, file) }
     io.print_error(
@@ -176,6 +201,7 @@ fn save_updated(source: cli.File, out: cli.File, changes: Changes) -> u8 {
 }
 
 fn update(source: cli.File, out: cli.File, lists: Lists) -> u8 {
+  claim never uses files except [files.read, save_updated]
   claim never uses Stdout
 
   changes = read_changes(lists)

@@ -40,6 +40,20 @@ pub fn pack(words: [Str]) -> List<u8> {
   file
 }
 
+// Packs words that own their text.
+pub fn pack_texts(words: [Text]) -> List<u8> {
+  proved require every word in words { not word.is_empty() }
+  proved require every j in 0..words.size {
+    every i in 0..j { words[i] < words[j] }
+  }
+
+  claim dictionary.open(result) returns packed and every text: [u8] {
+    packed.accepts(text) == any word in words { word.bytes == text }
+  }
+
+  pack(words.map(word => word[..]))
+}
+
 fn holds_exactly(file: [u8], words: [Str]) -> Bool {
   proved require words.all_distinct(word => word.bytes)
   claim if result { accepts_just(file, words) }

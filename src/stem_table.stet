@@ -211,6 +211,26 @@ pub fn Table.each_entry<E>(self, visit: fn(Entry) fails E) fails E {
   }
 }
 
+// Spells out every stem.
+pub fn Table.unpack(self) -> List<Row> {
+  claim result == @rows
+
+  var row = Row {}, rows = List<Row>()
+  while row.next < @bytes.size {
+    invariant rows.size <= @rows.size and rows == @rows[..rows.size]
+    invariant row == reached(@rows, rows.size)
+
+    prove rows.size < @rows.size and leads_to(@bytes, row, @rows[rows.size])
+    _ = row.advance(@bytes) catch _ { panic("the table was checked when it was opened") }
+    prove row == @rows[rows.size]
+    rows.push(row)
+  }
+
+  prove if rows.size < @rows.size { leads_to(@bytes, row, @rows[rows.size]) }
+  prove rows.size == @rows.size
+  rows
+}
+
 // Adds up the weights of all the entries' sets.
 pub fn Table.total(self, weights: [Size]) -> Int {
   claim result == @rows.sum(row => weights.get(row.set) else 0)

@@ -6,6 +6,12 @@ import ./dictionary { Dictionary }
 // The words of the user's own lists. A word may be in both sets, and then it's removed.
 pub data Changes { added: Set<Text> = Set(), removed: Set<Text> = Set() }
 
+// The rule, for the claims on what's accepted and what's saved.
+pub spec fn is_accepted(packed: Dictionary, changes: Changes, text: [u8]) -> Bool {
+  if any word in changes.removed { word.bytes == text } { return false }
+  packed.stores(text) or any word in changes.added { word.bytes == text }
+}
+
 pub type Vocabulary {
   pub readonly packed: read Dictionary,
   pub readonly changes: Changes,
@@ -14,6 +20,8 @@ pub type Vocabulary {
 }
 
 pub fn Vocabulary.new(packed: read Dictionary, take changes: Changes) -> Vocabulary {
+  claim identical(result.packed, packed) and identical(result.changes, changes)
+
   var alphabet = Set.of(packed.alphabet), longest_word = packed.longest_word
   for word in changes.added {
     for c in word.chars { alphabet.add(c) }
@@ -24,11 +32,7 @@ pub fn Vocabulary.new(packed: read Dictionary, take changes: Changes) -> Vocabul
 }
 
 pub inline fn Vocabulary.accepts(self, word: Str) -> Bool {
-  claim if @changes.removed.has(word) {
-    not result
-  } else {
-    result == (@packed.stores(word) or @changes.added.has(word))
-  }
+  claim result == is_accepted(@packed, @changes, word)
 
   (@packed.accepts(word) or is_in(@changes.added, word)) and not is_in(@changes.removed, word)
 }
@@ -46,9 +50,47 @@ pub fn Vocabulary.each_candidate_of_size(self, least: Int, most: Int, visit: fn(
 
 // Spells out each accepted word once, in the order of their bytes.
 pub fn Vocabulary.words(self) -> List<Text> {
+  claim every i in 1..result.size { result[i - 1] < result[i] }
+  claim every word in result { is_accepted(@packed, @changes, word) }
+  claim every text: [u8] {
+    if is_accepted(@packed, @changes, text) {
+      any word in result { word.bytes == text }
+    }
+  }
+
+  claim if not @changes.added.has("") {
+    every word in result { not word.is_empty() }
+  }
+
   var words = @packed.words()
   words.append(@changes.added.keys())
+  prove every word in words { @packed.stores(word) or @changes.added.has(word) }
+  prove every word in @changes.added { words.has(word) }
+  prove every text: [u8] {
+    if is_accepted(@packed, @changes, text) {
+      any word in words { word.bytes == text }
+    }
+  }
+
+  prove if not @changes.added.has("") {
+    every word in words { not word.is_empty() }
+  }
+
   words.retain(word => not @changes.removed.has(word))
+  prove every text: [u8] {
+    if is_accepted(@packed, @changes, text) {
+      any word in words { word.bytes == text }
+    }
+  }
+
+  sorted_once(words)
+}
+
+fn sorted_once(take words: List<Text>) -> List<Text> {
+  claim every i in 1..result.size { result[i - 1] < result[i] }
+  claim every word in result { (old words).has(word) }
+  claim every word in old words { result.has(word) }
+
   words.sort()
   words.dedup()
   words
