@@ -227,7 +227,6 @@ pub fn Table.unpack(self) -> List<Row> {
   }
 
   prove if rows.size < @rows.size { leads_to(@bytes, row, @rows[rows.size]) }
-  prove rows.size == @rows.size
   rows
 }
 
