@@ -21,6 +21,7 @@ Build it with `stet build -o stemspell`. A word list is UTF-8, with one word on 
 | Command | What it does |
 |-|-|
 | `pack LIST -o DICTIONARY` | Packs a list, or standard input for `-` |
+| `update DICTIONARY -o OUT` | Saves a dictionary with words added and removed. OUT may be DICTIONARY |
 | `check DICTIONARY [FILE...]` | Prints `file:line:column: word -> corrections` for each unknown word |
 | `endings DICTIONARY` | Prints the sets that were learned, most used first |
 | `words DICTIONARY` | Prints every accepted word, in the order of the stems |
@@ -41,10 +42,30 @@ Typeset text has invisible marks: the soft hyphen (U+00AD), the word joiner (U+2
 marks U+200E and U+200F. They never cut a word in two. A word is matched with the marks inside it, and
 with `--prose` it may also stand for itself with all of them dropped.
 
+To keep words of your own, give `check` or `update` any number of lists, by `--add LIST` and
+`--remove LIST`. Both are exact, and removing wins. `check --unknown` prints each unknown word once, the
+commonest first, so that you can strike out the mistakes and add the rest. With `--prose`, it leaves out
+"Stet" if it prints "stet".
+
+    $ echo 'stalk, wlak, stalk, talked' > notes.txt
+    $ ./stemspell check list.stems notes.txt --unknown
+    stalk
+    wlak
+    $ echo stalk > mine.txt; echo talked > banned.txt
+    $ ./stemspell check list.stems notes.txt --add mine.txt --remove banned.txt
+    notes.txt:1:8: wlak -> walk
+    notes.txt:1:21: talked -> walked
+    $ ./stemspell update list.stems -o list.stems --add mine.txt --remove banned.txt
+    added 1, removed 1, total 11
+
+A LIST is a file, not `-`, and may have no words. `update` saves just what `pack` would make of the
+accepted words. It refuses to leave no words, or to overwrite one of the lists.
+
 With 36,000 words from manual pages, packing takes 0.05 s, and checking 50 MB of those pages takes
 about 2 s, with corrections for 770,000 unknown words. A generated list of two million inflected words
-packs in about 3 s and 400 MB of memory, from 40 MB into 2.4 MB. Corrections take longer the more
-different characters a list has: 2 MB of Japanese with 52,000 unknown words takes about 35 s, and
+packs in about 3 s and 400 MB of memory, from 40 MB into 2.4 MB. With that many packed and a thousand
+in your lists, checking a line takes about 0.1 s, and `update` about 4 s. Corrections take longer the
+more different characters a list has: 2 MB of Japanese with 52,000 unknown words takes about 35 s, and
 `-n 0` turns them off. The format is described at the top of src/dictionary.stet and
 src/stem_table.stet.
 
@@ -54,6 +75,8 @@ src/stem_table.stet.
 - A dictionary accepts just the words that it stores: each of its stems, with each ending of that
   stem's set. So the search never finds a stem that isn't in the table, and the filters and the index
   of endings never rule out a stored word. Looking up a word always ends, and never crashes.
+- With `--add` and `--remove`, the accepted words are just the dictionary's and the added ones, less the
+  removed ones, and a removed word is never offered. Gathering those from your lists is only tested.
 - The words that get packed are just the list's lines that aren't blank, each one whole, less only the
   spaces and byte order marks around it. src/trimming.stet lists those characters, apart from the code
   that takes them off. Cutting the list into lines is only tested.
@@ -65,15 +88,19 @@ src/stem_table.stet.
   spellings differ only in capitals, curly apostrophes and invisible marks is only tested.
 - Opening a file as a dictionary never crashes, whatever its bytes, unless memory runs out. A file
   with the wrong checksum is refused.
-- The program changes files only by `io.save`, which replaces a whole file in one step, and only after
-  checking that it would replace nothing but a dictionary. That this check is right is only tested.
-- A `pack` that's given no words changes no file.
+- Only `pack` and `update` change files. They do that only by `io.save` and `replace_if_unchanged`, which
+  replace a whole file in one step, and only after checking that they would replace nothing but a
+  dictionary. That this check is right is only tested.
+- A `pack` that's given no words changes no file, and nor does an `update` that would leave none.
+- Each word that `--unknown` has counted is in the list that it makes, or with `--prose`, may stand for
+  one that is. That list has no other word. Counting the words and printing the list are only tested.
 
-**Checked on every `pack`,** before anything is saved
+**Checked on every `pack` and `update`,** before anything is saved
 - The packed file accepts each word of the list, and has no more pairs of a stem and an ending than
   the list has words. It's proved that a file which passes accepts the list's words and nothing else,
-  and that no other file is ever saved. If the check failed, `pack` would crash and save nothing. That
-  it passes is only tested.
+  and that no other file is ever saved. If the check failed, the command would crash and save nothing.
+  That it passes is only tested.
+- For `update`, that list is proved to be just the accepted words, so it gains and loses no others.
 
 **Only tested**
 - Learning finds the sets that a list shares. The proofs would allow it to find none.
@@ -83,7 +110,12 @@ src/stem_table.stet.
   listed words with punctuation, and what `--prose` allows.
 - Words are found as if invisible marks weren't there. With `--prose` and a list that has none, marks
   between a word's letters change neither which words are reported nor their corrections.
+- Reports with `--add` and `--remove` are those of a dictionary of the accepted words, and those after
+  that `update`. Its file is byte for byte `pack`'s, and its counts are right.
+- `--unknown` prints each word once, in the right order, and with `--prose` none that may stand for
+  another that it prints. Adding them all leaves nothing to report. NOTES.md has the one exception.
 - `words` and `endings` print what the dictionary holds, and the file has the format that's described.
 - A flipped bit or a cut is noticed, and impossible contents are refused even with the right checksum.
-- `pack` refuses to overwrite its list, or any other file that isn't a dictionary. One that fails or
-  loses power leaves the old dictionary or the new one.
+- `pack` and `update` refuse to overwrite their lists, or any other file that isn't a dictionary. One
+  that fails or loses power leaves the old dictionary or the new one.
+- Updates that run at once keep each other's changes.
