@@ -1,17 +1,18 @@
 # Notes
 
 ## Open questions
-- **What if `--unknown` prints a list that begins like a dictionary?** With `--lines`, its first word
-  may begin with "STEM" and a control character below the tab, as when a dictionary is checked by
-  mistake. Words are printed unchanged, and `--add` has to refuse such a list, so rule 12 can't be met.
-  We kept the refusal, which says what's wrong. A blank line at the top of the list gets past it.
+- **What if `--prose` wouldn't accept a correction in my capitals?** It reports "MCDONALD" for
+  "McDonald", "'Tis" for "'tis" and "STRASSE" for "straße", and the same words have to be reported as
+  before. Offering those would break rule 4, and "MCDONALD" would be its own correction. We kept the
+  rule, so such a correction is spelled as in the list: "MCDONALD" gets "McDonald".
 
 ## Rules that must always hold
 1. Every word of my list is accepted, and so is every word that I add, unless I remove it.
 2. No other word is accepted, however regular it looks.
 3. A set of endings is kept only if the file would be larger without it.
-4. Every correction that I'm offered is an accepted word, one typing slip from what I wrote (with
-   `--prose`, apart from capitals, curly apostrophes and invisible marks).
+4. Every correction that I'm offered is an accepted word, one typing slip from what I wrote. With
+   `--prose`, it's one that `--prose` accepts as it's shown, and the slip is apart from capitals, curly
+   apostrophes and invisible marks.
 5. Every unknown word in my document is reported, at the line and column where it starts.
 6. A damaged dictionary is refused, and a failed `pack` or `update` never costs me a list or my old
    dictionary.
@@ -21,10 +22,13 @@
 9. Every word of my list is packed whole, less only the spaces and byte order marks around it.
 10. Checking with `--add` and `--remove` gives just what checking after that `update` gives, and
     changes no file.
-11. A removed word is never offered.
+11. A removed word is never offered. That goes by the list's spelling, so with `--prose`, a "polish"
+    that I kept may be written like the "Polish" that I removed.
 12. If I `--add` all that `--unknown` printed, the same check reports nothing, so long as it has no
-    `--remove`.
+    `--remove`, and the list doesn't begin like a dictionary.
 13. `update` gains and loses no word but those that I named.
+14. Writing corrections in my capitals never changes which words are reported, or where.
+15. No report shows the same correction twice.
 
 ## Other rules
 - A list may be in any order. Blank lines and repeats are ignored, and a line that isn't UTF-8 stops
@@ -32,8 +36,9 @@
 - In a list, and with `--lines`, spaces of any kind and byte order marks around a word are ignored.
 - `pack` and `update` replace only a dictionary, which may be damaged after its first five bytes, or an
   empty file. So they can't overwrite a list that has words, even one that came through a pipe.
-- `--add` and `--remove` refuse a dictionary of any version, even a damaged one. Only the first list
-  that's refused is named, and the added ones are read first.
+- `--add` and `--remove` refuse a dictionary of any version, even a damaged one. So they refuse a list
+  that begins with "STEM" and a control character below the tab, even one that `--unknown` printed. Only
+  the first list that's refused is named, and the added ones are read first.
 - Removing a word takes out just that entry. With `--prose`, "Polish" still passes if "polish" is
   accepted, and "e-mail" always does if "e" and "mail" are.
 - With `--prose`, `--unknown` leaves a word out only for one that's really printed, and not for one
@@ -65,8 +70,14 @@
 - Lines and columns count from 1, and a column counts Unicode characters. Standard input is named `-`.
 - A slip is one character that's left out, added or changed, or two neighbors that are swapped.
 - Corrections come in this order: wrong case, swapped, wrongly doubled or not doubled, left out,
-  added, changed. Within each, those that keep the first letter come first. They're spelled as in the
-  list, even with `--prose`.
+  added, changed. Within each, those that keep the first letter come first. The order goes by the
+  list's spelling.
+- With `--prose`, a word that begins with a capital, has another and has no small letter gets its
+  corrections all in capitals. Any other that begins with a capital gets a capital for their first
+  letter, unless they have one of their own. Its invisible marks don't count.
+- Corrections that come out alike are shown once, in the earlier place, and count once towards `-n`. Two
+  that differ in a character that's printed as U+FFFD aren't alike.
+- Capitals are Unicode's, whatever the language, so "i" becomes "I", and "ß" becomes "SS" and not "ẞ".
 - A line of a document that isn't UTF-8 ends the check of that file. The other files are still
   checked, and the exit code is 2.
 - `check` and `endings` print control characters and direction marks as U+FFFD. `words` and
