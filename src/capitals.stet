@@ -1,0 +1,37 @@
+// Writes a correction in capitals that suit the word it would replace.
+
+import unicode
+import ./invisible
+
+pub type Style = as_listed | first_capital | all_capitals
+
+pub fn style_of(word: Str) -> Style {
+  visible = invisible.without_marks(word).char_list()
+  [first, ..] = visible else return :as_listed
+  if not is_capital(first) { return :as_listed }
+  if visible[1..].any(is_capital) and not visible.any(unicode.is_lower) { return :all_capitals }
+  :first_capital
+}
+
+pub fn Style.apply(self, entry: Str) -> Text {
+  match self {
+    :as_listed => entry
+    :first_capital => if entry.chars.any(is_capital) { entry } else { with_first_capital(entry) }
+    :all_capitals => unicode.upper(entry)
+  }
+}
+
+// A letter such as "ǅ", which is for the start of a word, counts too.
+fn is_capital(c: Char) -> Bool {
+  unicode.is_upper(c) or unicode.category(c) == :titlecase_letter
+}
+
+fn with_first_capital(entry: Str) -> Text {
+  (before, rest) = unicode.split_prefix_where(entry, c => not unicode.is_letter(c))
+  letter = rest.chars.first() else return entry
+
+  // Georgian has capitals, but none that are meant for the start of a word.
+  title = unicode.title_char(letter)
+  capital = if title == letter { unicode.upper_char(letter) } else { title }
+  "{before}{capital}{rest[letter.utf8_size()..]}"
+}
