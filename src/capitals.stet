@@ -2,6 +2,7 @@
 
 import unicode
 import ./invisible
+import ./vocabulary { Vocabulary }
 
 pub type Style = as_listed | first_capital | all_capitals
 
@@ -11,6 +12,14 @@ pub fn style_of(word: Str) -> Style {
   if not is_capital(first) { return :as_listed }
   if visible[1..].any(is_capital) and not visible.any(unicode.is_lower) { return :all_capitals }
   :first_capital
+}
+
+// Returns an accepted word as it's offered. It stays as listed if --prose would report it in this
+// style, as it does "MCDONALD" for "McDonald".
+pub fn Style.write(self, accepted: Vocabulary, entry: Str) -> Text {
+  if self == :as_listed { return entry }
+  styled = @apply(entry)
+  if accepted.accepts_in_prose(styled) { styled } else { entry }
 }
 
 pub fn Style.apply(self, entry: Str) -> Text {

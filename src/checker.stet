@@ -2,6 +2,7 @@
 
 import cli
 import unicode
+import ./capitals { Style }
 import ./corrections
 import ./document
 import ./prose
@@ -26,8 +27,19 @@ const max_remembered = 1 << 16
 
 pub type Checker { accepted: read Vocabulary, options: Options, remembered: Map<Text, List<Text>> }
   claim every typed, offered in @remembered {
-    every word in offered { @accepted.accepts(word) and is_near(@options, typed, word) }
+    every word in offered { is_correction(@accepted, @options, typed, word) }
   }
+
+// The word is an accepted one that's near what was typed, and with --prose, is written to suit it.
+spec fn is_correction(accepted: Vocabulary, options: Options, typed: Str, word: Str) -> Bool {
+  any entry: Text {
+    accepted.accepts(entry)
+      and not accepted.changes.removed.has(entry)
+      and is_near(options, typed, entry)
+      and word
+        == if options.prose { capitals.style_of(typed).write(accepted, entry) } else { entry }
+  }
+}
 
 // The word is one slip from what was typed, or with --prose, from something that it may stand for.
 spec fn is_near(options: Options, typed: Str, word: Str) -> Bool {
@@ -69,18 +81,16 @@ pub fn each_unknown<E>(
 fn knows(accepted: Vocabulary, options: Options, word: Str) -> Bool {
   claim if not options.prose { result == accepted.accepts(word) }
 
-  accepted.accepts(word)
-    or (options.prose and prose.readings(word).any(entry => accepted.accepts(entry)))
+  if options.prose { accepted.accepts_in_prose(word) } else { accepted.accepts(word) }
 }
 
 fn Checker.corrections(edit self, word: Str) -> List<Text> {
-  claim every correction in result { @accepted.accepts(correction) }
-  claim every correction in result { not @accepted.changes.removed.has(correction) }
-  claim every correction in result { is_near(@options, word, correction) }
+  claim every correction in result { is_correction(@accepted, @options, word, correction) }
 
   if @remembered.get(word) is some(offered) { return offered }
   readings: List<Text> = if @options.prose { prose.readings(word) } else { [word] }
-  offered = corrections.suggest(@accepted, readings, @options.suggestions)
+  style: Style = if @options.prose { capitals.style_of(word) } else { :as_listed }
+  offered = corrections.suggest(@accepted, readings, @options.suggestions, style)
   if @remembered.size == max_remembered { @remembered.clear() }
   @remembered[word] = offered
   offered

@@ -46,6 +46,34 @@ fn meanings(word: [Key], is_prose: Bool) -> List<Text> {
   found
 }
 
+fn Key.capital(self) -> Key {
+  Key.all.first_where(key => key.is_capital and key.plain == @plain) else self
+}
+
+// Returns an entry in the capitals that suit a word.
+fn suited(word: [Key], entry: [Key]) -> List<Key> {
+  visible = word.filter(key => key != :soft)
+  if visible.is_empty() or not visible[0].is_capital { return entry }
+  if visible.count(key => key.is_capital) > 1 and not visible.any(key => key.is_small) {
+    return entry.map(key => key.capital())
+  }
+
+  if entry.any(key => key.is_capital) { return entry }
+  at = entry.find_where(key => key.is_small) else return entry
+  entry[..at] + [entry[at].capital()] + entry[at + 1..]
+}
+
+fn all_meanings(word: [Key], is_prose: Bool) -> List<Text> {
+  markings(word, is_prose).flat_map(keys => meanings(keys, is_prose))
+}
+
+// Returns an entry as it's offered for a word. It has to pass as it's written.
+fn shown(listed: [Text], word: [Key], entry: [Key], is_prose: Bool) -> Text {
+  styled = suited(word, entry)
+  passes = is_prose and all_meanings(styled, true).any(meant => listed.has(meant))
+  typed_text(if passes { styled } else { entry })
+}
+
 // Returns the corrections, or none if the word isn't reported.
 fn Checker.verdict(edit self, word: Word) -> List<Text>? {
   var verdict: List<Text>? = none
@@ -62,14 +90,16 @@ fn compare_with_list(list: [Word], document: [Word], is_prose: Bool) {
   var speller =
     Checker(accepted, Options { prose: is_prose, lines: true, suggestions: listed.size })
   for word in document + document {
-    meant = markings(word, is_prose).flat_map(keys => meanings(keys, is_prose))
+    meant = all_meanings(word, is_prose)
     verdict = speller.verdict(word)
     expect (verdict is none) == meant.any(entry => listed.has(entry))
     offered = verdict else continue
-    expect offered.sorted() == listed.filter(entry => meant.any(each => is_one_slip(each, entry)))
+    near = list.filter(entry => meant.any(each => is_one_slip(each, typed_text(entry))))
+    expect offered.sorted()
+      == Set.of(near.map(entry => shown(listed, word, entry, is_prose))).keys().sorted()
 
     // Whatever a word may stand for, only capitals, curls and invisible marks are forgiven.
-    for entry in list.filter(entry => offered.has(typed_text(entry))) {
+    for entry in near {
       b = plain_text(entry)
       expect markings(word, is_prose)
         .map(keys => plain_text(keys))
@@ -213,7 +243,14 @@ fn expect_reports_as_if_packed(words: [(Text, Placing)], options: Options, lines
   found = reports_with(list, changes, options, lines)
   left = (list + added).filter(word => not removed.has(word))
   expect found == reports_with(left, Changes {}, options, lines)
-  expect not found.any(report => report.offered.any(word => removed.has(word)))
+
+  // A word that I kept may be written like one that I removed, but only to suit my capitals.
+  for report in found {
+    style: Style = if options.prose { capitals.style_of(report.word) } else { :as_listed }
+    for word in report.offered.filter(word => removed.has(word)) {
+      expect style != :as_listed and left.any(kept => style.apply(kept) == word)
+    }
+  }
 }
 
 test "with my own words, the reports are those of a dictionary of the accepted words" (

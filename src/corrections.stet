@@ -2,6 +2,7 @@
 // accepted. The word list is never expanded.
 
 import unicode
+import ./capitals { Style }
 import ./slips { differ_by_slip }
 import ./vocabulary { Vocabulary }
 
@@ -18,10 +19,19 @@ type Slip = wrong_case | swapped | wrong_doubling | left_out | extra | wrong_let
 data Correction { word: Text, slip: Slip, changes_start: Bool }
 
 // Returns the likeliest accepted words that are one slip from any reading of what was typed.
-pub fn suggest(accepted: Vocabulary, readings: [Text], limit: Size) -> List<Text> {
-  claim every word in result { accepted.accepts(word) }
+// They're written in the given style, and those that come out alike count once.
+pub fn suggest(
+  accepted: Vocabulary,
+  readings: [Text],
+  limit: Size,
+  style: Style = :as_listed,
+) -> List<Text> {
   claim every word in result {
-    any typed in readings { differ_by_slip(typed, word) }
+    any entry: Text {
+      accepted.accepts(entry)
+        and (any typed in readings { differ_by_slip(typed, entry) })
+        and word == style.write(accepted, entry)
+    }
   }
 
   claim result.size <= limit
@@ -54,7 +64,8 @@ pub fn suggest(accepted: Vocabulary, readings: [Text], limit: Size) -> List<Text
   found.sort_by(each => (Int(each.slip), each.changes_start, each.word[..]))
   var best = List<Text>()
   for correction in found {
-    if best.size < limit and not best.has(correction.word) { best.push(correction.word) }
+    if best.size == limit { break }
+    best.push_unique(style.write(accepted, correction.word))
   }
 
   best

@@ -134,14 +134,116 @@ test "a repeated slip is reported each time, with the same corrections" with sce
   })
 }
 
-test "capitals are only allowed with --prose, and corrections are spelled as listed"
+test "capitals are only allowed with --prose, and only then do corrections follow them"
     with scenarios {
   with_tool(() => {
     text = "Walk, JUMP, tALK. Wnet Alk"
     expect run_command("check dict", input: text).stdout
       == "-:1:1: Walk -> walk, talk\n-:1:7: JUMP\n-:1:13: tALK\n-:1:19: Wnet\n-:1:24: Alk\n"
     expect run_command("check dict --prose", input: text).stdout
-      == "-:1:13: tALK\n-:1:19: Wnet -> went\n-:1:24: Alk -> talk, walk\n"
+      == "-:1:13: tALK\n-:1:19: Wnet -> Went\n-:1:24: Alk -> Talk, Walk\n"
+  })
+}
+
+const cased_words = "receive Paris iPhone NASA walk talk balk Falk ox polish Polish polio été мир"
+  + " doesn't McDonald straße 'tis 2nd"
+
+// Runs `check` with a dictionary whose words have capitals in various places.
+fn cased_report(options: Str, document: Str) -> List<Text> {
+  expect run_command("pack - -o cased", input: cased_words.replace(" ", "\n")).exit_code == 0
+  checked = run_command("check cased {options}", input: document)
+  expect checked.exit_code == 1 and checked.stderr == ""
+  checked.stdout.lines().map(line => "{line}")
+}
+
+test "with --prose, corrections are written in my capitals" with scenarios {
+  with_tool(() => {
+    expect cased_report("--prose", "Recieve RECIEVE recieve Receive\nPARSI Parsi paris\n") == [
+      "-:1:1: Recieve -> Receive",
+      "-:1:9: RECIEVE -> RECEIVE",
+      "-:1:17: recieve -> receive",
+      "-:2:1: PARSI -> PARIS",
+      "-:2:7: Parsi -> Paris",
+      "-:2:13: paris -> Paris",
+    ]
+
+    expect cased_report("--prose -n 1", "WAlk waLk X X2 Iphone NASa NASSA\n") == [
+      "-:1:1: WAlk -> Walk",
+      "-:1:6: waLk -> walk",
+      "-:1:11: X -> Ox",
+      "-:1:13: X2",
+      "-:1:16: Iphone -> iPhone",
+      "-:1:23: NASa -> NASA",
+      "-:1:28: NASSA -> NASA",
+    ]
+
+    expect cased_report("", "Receive Recieve Walk Polis\n") == [
+      "-:1:1: Receive -> receive",
+      "-:1:9: Recieve",
+      "-:1:17: Walk -> walk, Falk, balk, talk",
+      "-:1:22: Polis -> Polish",
+    ]
+  })
+}
+
+test "so they are in other alphabets, and despite curls and invisible marks" with scenarios {
+  with_tool(() => {
+    expect cased_report("--prose", "Étè ÉTÈ МРИ Мри\nDOSN’T RE\u{ad}CIEVE X\u{2060}O\n") == [
+      "-:1:1: Étè -> Été",
+      "-:1:5: ÉTÈ -> ÉTÉ",
+      "-:1:9: МРИ -> МИР",
+      "-:1:13: Мри -> Мир",
+      "-:2:1: DOSN’T -> DOESN'T",
+      "-:2:8: RE\u{ad}CIEVE -> RECEIVE",
+      "-:2:17: X\u{2060}O -> OX",
+    ]
+
+    expect cased_report("--prose --lines", "\u{ad}Wlak\n") == ["-:1:1: \u{ad}Wlak -> Walk"]
+  })
+}
+
+test "corrections that come out alike are shown once, and the next moves up" with scenarios {
+  with_tool(() => {
+    expect cased_report("--prose -n 2", "Polis POLIS olish\nAlk ALK\n") == [
+      "-:1:1: Polis -> Polish, Polio",
+      "-:1:7: POLIS -> POLISH, POLIO",
+      "-:1:13: olish -> Polish, polish",
+      "-:2:1: Alk -> Falk, Balk",
+      "-:2:5: ALK -> FALK, BALK",
+    ]
+  })
+}
+
+test "my own lists go by their spelling, whatever capitals a correction gets" with scenarios {
+  with_tool(() => {
+    write_file("mine", "e-mail\nice cream\n")
+    write_file("banned", "Polish\nFalk\ntalk\n")
+    text = "E-mial\n ICE CRAEM\nIce craem\nPolsih\nAlk\n"
+    expect cased_report("--prose --lines --add mine --remove banned", text) == [
+      "-:1:1: E-mial -> E-mail",
+      "-:2:2: ICE CRAEM -> ICE CREAM",
+      "-:3:1: Ice craem -> Ice cream",
+      "-:4:1: Polsih -> Polish",
+      "-:5:1: Alk -> Balk, Walk",
+    ]
+  })
+}
+
+test "a correction stays as listed if it would be reported in my capitals" with scenarios {
+  command = "--prose {each("", "--lines")}"
+  with_tool(() => {
+    expect cased_report(command, "MCDONALD\nIPHONE\nSTRASE\nTis\nNd\n") == [
+      "-:1:1: MCDONALD -> McDonald",
+      "-:2:1: IPHONE -> iPhone",
+      "-:3:1: STRASE -> straße",
+      "-:4:1: Tis -> 'tis",
+      "-:5:1: Nd -> 2nd",
+    ]
+
+    // Here other words let those capitals pass.
+    write_file("mine", "strasse\n'Tis\n")
+    expect cased_report("{command} --add mine", "STRASE\nTis\n")
+      == ["-:1:1: STRASE -> STRASSE", "-:2:1: Tis -> 'Tis"]
   })
 }
 
@@ -336,7 +438,7 @@ test "my own words count with --prose and with --lines" with scenarios {
     )
       == CommandResult {
         exit_code: 1,
-        stdout: "-:1:21: polish -> Polish\n-:2:1: Colour -> colours\n-:2:8: tallked\n"
+        stdout: "-:1:21: polish -> Polish\n-:2:1: Colour -> Colours\n-:2:8: tallked\n"
           + "-:2:16: twalked -> walked\n",
       }
 

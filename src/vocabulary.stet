@@ -2,6 +2,7 @@
 // dictionary stays packed, and the user's words are looked up beside it.
 
 import ./dictionary { Dictionary }
+import ./prose
 
 // The words of the user's own lists. A word may be in both sets, and then it's removed.
 pub data Changes { added: Set<Text> = Set(), removed: Set<Text> = Set() }
@@ -35,6 +36,11 @@ pub inline fn Vocabulary.accepts(self, word: Str) -> Bool {
   claim result == is_accepted(@packed, @changes, word)
 
   (@packed.accepts(word) or is_in(@changes.added, word)) and not is_in(@changes.removed, word)
+}
+
+// Returns true if the word is accepted, or may stand for one that is.
+pub inline fn Vocabulary.accepts_in_prose(self, word: Str) -> Bool {
+  @accepts(word) or prose.readings(word).any(entry => @accepts(entry))
 }
 
 // Each correction takes hundreds of lookups, so those in an empty set shouldn't even cost a call.
