@@ -127,6 +127,25 @@ test "so are those of every word of up to three characters" {
   compare_with_list(list, words, each(false, true))
 }
 
+test "my capitals keep the order of the corrections, and -n counts those that are shown" (
+  list: Words,
+  document: Words,
+) {
+  limit = each(1, 2, 5)
+  entries = Map.of(list, entry => (typed_text(entry), entry))
+  listed = entries.keys().sorted()
+  file = packing.pack(listed.map(word => word[..]))
+  packed = dictionary.open(file)
+  accepted = Vocabulary(packed, Changes {})
+  var speller = Checker(accepted, Options { prose: true, lines: true, suggestions: limit })
+  for word in document {
+    offered = speller.verdict(word) else continue
+    as_listed = corrections.suggest(accepted, prose.readings(typed_text(word)), listed.size)
+    in_order = Set.of(as_listed.map(entry => shown(listed, word, entries[entry], true))).keys()
+    expect offered == in_order.first_items(limit)
+  }
+}
+
 table Mark      | char: Char {
   soft_hyphen   | '\u{ad}'
   word_joiner   | '\u{2060}'
@@ -200,6 +219,25 @@ test "with --prose, invisible marks change no report and no correction" (
   })
 
   expect_same_reports(list, true, parts)
+}
+
+// Letters whose capitals are shared, missing, or more than one character.
+const odd_glyphs = "sSßẞiIıİσςΣǆǅǄᾳაᲐ'1\u{ad}".char_list()
+
+test "a correction that I paste in is never reported, and none is shown twice" (
+  words: List<List<u8>>,
+) {
+  list = words
+    .filter(picks => not picks.is_empty())
+    .map(
+      picks => text_of(picks.first_items(3).map(pick => odd_glyphs[Int(pick) % odd_glyphs.size]))
+    )
+  lines = list.flat_map(word => [unicode.upper(word), "S{word}", "S{unicode.upper(word)}"])
+  options = Options { prose: true, lines: true }
+  found = reports_with(list, Changes {}, options, lines)
+  expect found.all(report => Set.of(report.offered).size == report.offered.size)
+  expect reports_with(list, Changes {}, options, found.flat_map(report => report.offered))
+    .is_empty()
 }
 
 test "a listed word passes by itself, wherever it has invisible marks" (gaps: [List<Mark>; 8]) {

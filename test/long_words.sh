@@ -36,7 +36,14 @@ for typed in "ww${long}ing" "w${front}k${back}ing" "w${long}ign" "w${long}ng" "w
   expect_report --prose
 done
 
-# So is one with a soft hyphen after each letter, or with a long row of them on each side of a hyphen.
+# A huge word's correction gets its capitals.
+upper=$(printf %s "$long" | tr a-f A-F)
+printf '%s\n' "W${long}ign" "W${upper}IGN" > document
+printf '%s\n' "document:1:1: W${long}ign -> W${long}ing" \
+  "document:2:1: W${upper}IGN -> W${upper}ING" > expected
+expect_report --prose
+
+# A slip is undone with a soft hyphen after each letter, or a long row of them on each side of a hyphen.
 soft=$(printf '\302\255')
 typed=$(printf %s "w${long}ign" | sed "s/./$soft&/g; s/^$soft//")
 row=$(printf %s "$long" | sed "s/./$soft/g")
