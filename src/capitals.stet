@@ -17,6 +17,9 @@ pub fn style_of(word: Str) -> Style {
 // Returns an accepted word as it's offered. It stays as listed if --prose would report it in this
 // style, as it does "MCDONALD" for "McDonald".
 pub fn Style.write(self, accepted: Vocabulary, entry: Str) -> Text {
+  claim if accepted.accepts(entry) { accepted.passes_in_prose(result) }
+  claim if self == :as_listed { result == entry }
+
   if self == :as_listed { return entry }
   styled = @apply(entry)
   if accepted.accepts_in_prose(styled) { styled } else { entry }

@@ -30,6 +30,12 @@ pub type Checker { accepted: read Vocabulary, options: Options, remembered: Map<
     every word in offered { is_correction(@accepted, @options, typed, word) }
   }
 
+  claim every _, offered in @remembered {
+    every word in offered {
+      passes(@accepted, @options, word) and offered.count(other => other == word) == 1
+    }
+  }
+
 // The word is an accepted one that's near what was typed, and with --prose, is written to suit it.
 spec fn is_correction(accepted: Vocabulary, options: Options, typed: Str, word: Str) -> Bool {
   any entry: Text {
@@ -39,6 +45,10 @@ spec fn is_correction(accepted: Vocabulary, options: Options, typed: Str, word: 
       and word
         == if options.prose { capitals.style_of(typed).write(accepted, entry) } else { entry }
   }
+}
+
+spec fn passes(accepted: Vocabulary, options: Options, word: Str) -> Bool {
+  if options.prose { accepted.passes_in_prose(word) } else { accepted.accepts(word) }
 }
 
 // The word is one slip from what was typed, or with --prose, from something that it may stand for.
@@ -79,13 +89,17 @@ pub fn each_unknown<E>(
 }
 
 fn knows(accepted: Vocabulary, options: Options, word: Str) -> Bool {
-  claim if not options.prose { result == accepted.accepts(word) }
+  claim result == passes(accepted, options, word)
 
   if options.prose { accepted.accepts_in_prose(word) } else { accepted.accepts(word) }
 }
 
 fn Checker.corrections(edit self, word: Str) -> List<Text> {
   claim every correction in result { is_correction(@accepted, @options, word, correction) }
+
+  // A correction that's pasted in passes the same check, and none is shown twice.
+  claim every correction in result { passes(@accepted, @options, correction) }
+  claim every correction in result { result.count(other => other == correction) == 1 }
 
   if @remembered.get(word) is some(offered) { return offered }
   readings: List<Text> = if @options.prose { prose.readings(word) } else { [word] }

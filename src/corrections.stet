@@ -34,6 +34,8 @@ pub fn suggest(
     }
   }
 
+  claim every word in result { accepted.passes_in_prose(word) }
+  claim every word in result { result.count(other => other == word) == 1 }
   claim result.size <= limit
 
   if limit == 0 { return [] }

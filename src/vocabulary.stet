@@ -38,8 +38,15 @@ pub inline fn Vocabulary.accepts(self, word: Str) -> Bool {
   (@packed.accepts(word) or is_in(@changes.added, word)) and not is_in(@changes.removed, word)
 }
 
-// Returns true if the word is accepted, or may stand for one that is.
+// The word is accepted, or may stand for one that is.
+pub spec fn Vocabulary.passes_in_prose(self, word: Str) -> Bool {
+  is_accepted(@packed, @changes, word)
+    or any entry in prose.readings(word) { is_accepted(@packed, @changes, entry) }
+}
+
 pub inline fn Vocabulary.accepts_in_prose(self, word: Str) -> Bool {
+  claim result == @passes_in_prose(word)
+
   @accepts(word) or prose.readings(word).any(entry => @accepts(entry))
 }
 
