@@ -38,6 +38,11 @@ for a wrong option or a file that can't be read or written.
 "STRASSE" for "straße" and the Turkish "ILIK" for "ılık". The parts of "e-mial" are reported and
 corrected separately, so "e-mail" is only offered with `--lines`.
 
+With `--prose`, corrections are written in your capitals: "Recieve" gets "Receive", and "RECIEVE" gets
+"RECEIVE". One that has a capital of its own gets no first capital, so "Iphone" gets "iPhone". Two that
+come out alike are shown once. A correction stays as listed where `--prose` would report it in your
+capitals, so "MCDONALD" gets "McDonald".
+
 Typeset text has invisible marks: the soft hyphen (U+00AD), the word joiner (U+2060) and the direction
 marks U+200E and U+200F. They never cut a word in two. A word is matched with the marks inside it, and
 with `--prose` it may also stand for itself with all of them dropped.
@@ -76,7 +81,8 @@ src/stem_table.stet.
   stem's set. So the search never finds a stem that isn't in the table, and the filters and the index
   of endings never rule out a stored word. Looking up a word always ends, and never crashes.
 - With `--add` and `--remove`, the accepted words are just the dictionary's and the added ones, less the
-  removed ones, and a removed word is never offered. Gathering those from your lists is only tested.
+  removed ones, and no correction comes from a removed word. With `--prose`, a word that you kept may be
+  written like one that you removed. Gathering the words from your lists is only tested.
 - The words that get packed are just the list's lines that aren't blank, each one whole, less only the
   spaces and byte order marks around it. src/trimming.stet lists those characters, apart from the code
   that takes them off. Cutting the list into lines is only tested.
@@ -84,8 +90,11 @@ src/stem_table.stet.
   stored whole. src/removal.stet defines that size, apart from the code that chooses the sets.
 - A dictionary is never larger than it would be with no sets at all.
 - Every correction, whether new or remembered, is an accepted word that's one slip from what was
-  typed. With `--prose`, it's one slip from a spelling that the word may stand for. That those
-  spellings differ only in capitals, curly apostrophes and invisible marks is only tested.
+  typed. With `--prose`, it's written from an accepted word that's one slip from a spelling that the
+  typed word may stand for. That those spellings differ only in capitals, curly apostrophes and
+  invisible marks is only tested, and so is that the writing changes nothing but capitals.
+- With `--prose`, each correction, in the capitals that it's given, is an accepted word or may stand for
+  one. No word is offered the same correction twice. Printing them is only tested.
 - Opening a file as a dictionary never crashes, whatever its bytes, unless memory runs out. A file
   with the wrong checksum is refused.
 - Only `pack` and `update` change files. They do that only by `io.save` and `replace_if_unchanged`, which
@@ -105,6 +114,8 @@ src/stem_table.stet.
 **Only tested**
 - Learning finds the sets that a list shares. The proofs would allow it to find none.
 - No correction is missed, and the likeliest come first. The proofs would allow none to be offered.
+- Corrections get the right capitals, keep their order, and count once towards `-n` if they come out
+  alike. The proofs would allow them all to stay as listed.
 - A word of 300 KB is corrected within seconds.
 - Unknown words are found, and printed with the right line, column and corrections. That includes
   listed words with punctuation, and what `--prose` allows.
