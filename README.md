@@ -78,31 +78,35 @@ src/stem_table.stet.
 
 **Proved**
 - A dictionary accepts just the words that it stores: each of its stems, with each ending of that
-  stem's set. So the search never finds a stem that isn't in the table, and the filters and the index
-  of endings never rule out a stored word. Looking up a word always ends, and never crashes.
+  stem's set. Looking up a word always ends, and never crashes.
 - With `--add` and `--remove`, the accepted words are just the dictionary's and the added ones, less the
-  removed ones, and no correction comes from a removed word. With `--prose`, a word that you kept may be
-  written like one that you removed. Gathering the words from your lists is only tested.
+  removed ones. Gathering the words from your lists is only tested.
 - The words that get packed are just the list's lines that aren't blank, each one whole, less only the
-  spaces and byte order marks around it. src/trimming.stet lists those characters, apart from the code
-  that takes them off. Cutting the list into lines is only tested.
+  spaces and byte order marks around it. Cutting the list into lines is only tested. Any UTF-8 counts
+  as a list, even a packed dictionary that happens to be UTF-8 (see REVIEWS.md).
 - Each set in a packed file saves bytes: the file would be larger with that set removed and its words
-  stored whole. src/removal.stet defines that size, apart from the code that chooses the sets.
+  stored whole.
 - A dictionary is never larger than it would be with no sets at all.
-- Every correction, whether new or remembered, is an accepted word that's one slip from what was
-  typed. With `--prose`, it's written from an accepted word that's one slip from a spelling that the
-  typed word may stand for. That those spellings differ only in capitals, curly apostrophes and
-  invisible marks is only tested, and so is that the writing changes nothing but capitals.
-- With `--prose`, each correction, in the capitals that it's given, is an accepted word or may stand for
-  one. No word is offered the same correction twice. Printing them is only tested.
-- Opening a file as a dictionary never crashes, whatever its bytes, unless memory runs out. A file
-  with the wrong checksum is refused.
-- Only `pack` and `update` change files. They do that only by `io.save` and `replace_if_unchanged`, which
-  replace a whole file in one step, and only after checking that they would replace nothing but a
-  dictionary. That this check is right is only tested.
-- A `pack` that's given no words changes no file, and nor does an `update` that would leave none.
+- Every correction is an accepted word that's one slip from what you typed, so it's never a removed one.
+  No word gets the same correction twice. Printing the corrections is only tested.
+- With `--prose`, the slip may be from any spelling that your word may stand for, and the correction may
+  be rewritten in your capitals. It then still stands for an accepted word, though it may look like one
+  that you removed.
 - Each word that `--unknown` has counted is in the list that it makes, or with `--prose`, may stand for
   one that is. That list has no other word. Counting the words and printing the list are only tested.
+- Opening a file as a dictionary never crashes, whatever its bytes, unless memory runs out. A file
+  with the wrong checksum is refused.
+- Only `pack` and `update` change files. They replace a whole file in one step, though a device such as
+  /dev/stdout is written directly. They always check first that a file they'd replace is a dictionary or
+  is empty. That this check gives the right answer is only tested.
+- A `pack` that's given no words changes no file, and nor does an `update` that would leave none.
+
+The rules about `--prose` share a gap. A word "may stand for" a spelling that differs only in capitals,
+curly apostrophes and invisible marks, as "It’s" does for "it's". That nothing else may differ is only
+tested, and so is that rewriting a correction changes nothing but its capitals.
+
+A correction is proved to be accepted as one whole word. One with a space, such as "ad hoc", may still be
+reported when you paste it in, unless you check with `--lines`.
 
 **Checked on every `pack` and `update`,** before anything is saved
 - The packed file accepts each word of the list, and has no more pairs of a stem and an ending than
@@ -114,6 +118,8 @@ src/stem_table.stet.
 **Only tested**
 - Learning finds the sets that a list shares. The proofs would allow it to find none.
 - No correction is missed, and the likeliest come first. The proofs would allow none to be offered.
+  With `--prose`, that covers only slips from a spelling that your word may stand for, so it overlooks a
+  bug: "APRIS" doesn't get "PARIS" for a listed "Paris" (see REVIEWS.md).
 - Corrections get the right capitals, keep their order, and count once towards `-n` if they come out
   alike. The proofs would allow them all to stay as listed.
 - A word of 300 KB is corrected within seconds.
