@@ -89,3 +89,69 @@ Each sentence was read against its claims. These were corrected:
 - A correction is proved to be accepted as one whole word, which isn't to say that it passes in a
   document.
 - Nothing proves or checks that what `pack` reads is a word list (bug 1).
+
+## 2027-01-06, a second review, at 24dd848
+
+The code hasn't changed since the review above, so its two bugs are still open. This one looked elsewhere.
+
+### Bugs
+
+**3. `--prose` misses the correction of a Greek word in capitals, if the slip moves a "Σ" to or from its
+end.** This one is minor. With "προς" and "μέσα" listed, `check --prose` gives:
+
+| Typed | Slip | Right answer | Offered |
+|-|-|-|-|
+| ΠΡΣΟ | swapped | ΠΡΟΣ | nothing |
+| ΠΡΟΣΑ | added | ΠΡΟΣ | nothing |
+| ΜΈΑΣ | swapped | ΜΈΣΑ | nothing |
+| ΜΈΣ | left out | ΜΈΣΑ | nothing |
+
+- Why: README.md says that no correction is missed. `--prose` accepts "ΠΡΟΣ" and "ΜΈΣΑ", and each typed
+  word is one slip from those just as it's written. "ΠΟΡΣ" does get "ΠΡΟΣ", and in small letters "πρςο",
+  "προςα", "μέασ" and "μέσ" are all corrected.
+- It's like bug 2, but the listed words have no capital, and the first letter is right.
+- With real Greek words in capitals and one random slip each, 24 of 940 reports lacked the word that was
+  meant. `--lines -n 100` doesn't help. The words are still reported.
+
+### Known gaps that could hurt, for the owner to decide
+
+Each was seen. None breaks a rule in README.md or NOTES.md, so none is counted as a bug.
+
+- **A misspelled document can pass, with exit code 0 and no warning.**
+  - "wlak" in UTF-16 with no byte order mark passes if the list has the single letters, since each NUL
+    ends a word.
+  - `echo wlak | stemspell check DICT --remove /dev/stdin` checks nothing, since the list uses up the
+    input. Nor does `cat DICT | stemspell check /dev/stdin`.
+  - "carefull" passes if U+FEFF, U+061C, U+202C or U+2066 is between "care" and "full", as with U+200B
+    above. So it does if a soft hyphen and a line break are, and a "dictionary" that's broken that way is
+    reported as "dic" and "tionary".
+- **A right word gets a wrong correction.** With "bir" and "İzmir" listed, `--prose` reports the Turkish
+  "BİR" and "İZMİR", and offers the misspelled "BIR" and "İZMIR". Greek drops its accents in capitals, but
+  "ΜΕΣΑ" is reported for "μέσα", and gets "ΜΈΣΑ".
+- **Words with punctuation at an end are corrected badly.** "ect." gets nothing for a listed "etc.", nor
+  "dgos'" for "dogs'", except with `--lines`. "etc./and" gives `etc -> etc.`, though the dot is already
+  there, and it's reported again once that's pasted in.
+- **A name with a capital inside gets nothing for a slip in a heading.** "IPHOEN" doesn't get "iPhone",
+  nor "MCDONLAD" "McDonald", though "IPHONE" and "MCDONALD" do.
+- **`pack LIST -o /dev/stdout >> DICT` damages DICT, and exits with 0.** `update` refuses to do the same.
+- **One long accepted word slows the checking of long unknown ones.** 2,000 hex strings of 1,000
+  characters (2 MB) took under 0.1 s, and 5 s once a word of 1,024 characters was added.
+
+### Also tried, with no bug found
+
+- Real text: 78 MB of translated messages in 109 locales, plain and with `--prose`, `--lines` and both.
+  Adding what `--unknown` printed left nothing to report, and so did packing it. `words` gave it back.
+- 14 lists of unusual shape, of up to two million words: numbers, every four letters, binary and DNA
+  strings, 784 endings on each stem, 142,000 sets, and a shared start of 1,000 bytes. Each packed within
+  13 s, and accepted all of its words.
+- 120 updates were sent SIGINT, SIGTERM or SIGKILL near their end, and 61 died of it. Each left the old
+  dictionary or the new one, and no stray file remained after the last.
+- A dictionary deleted, or replaced by text, during its `update`. One piped into its own `update` and
+  replaced meanwhile. Two updates at once, one saving through a link. None lost a file or a word.
+- OUT as a folder, a dangling link, `list/`, `missing/../list`, a name of 250 bytes and a file of mode 600.
+  Documents whose names have a line break, a first dash or bytes that aren't UTF-8.
+- Empty, repeated, negative and huge options, closed standard streams, partly read input, and input that
+  arrives slowly.
+- Title-case digraphs, ligatures and Georgian capitals.
+
+As the issue asked, what README.md calls proved wasn't checked again.
