@@ -662,3 +662,17 @@ test "an update doesn't undo a pack that runs meanwhile" with scenarios {
     check_concurrent("update dict -o dict --add mine", "pack team -o dict", busy: ["it's busy"])
   })
 }
+
+test "pack refuses a dictionary as its list, even one that's UTF-8" with scenarios {
+  (source, out) = (each("-", "old"), each("dict", "fresh"))
+  words = "walk walks walked walking talk talks talked talking sing sings singing"
+  with_tool(() => {
+    expect run_command("pack - -o old", input: words.replace(" ", "\n")).exit_code == 0
+    packed = read_file_bytes("old") else panic("it was packed")
+    expect packed.utf8() is not none
+    expect_no_file_changes(() => {
+      expect run_command("pack {source} -o {out}", input: packed)
+        == refusal("{source}: this is a packed dictionary, not a word list")
+    })
+  })
+}
