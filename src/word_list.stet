@@ -2,6 +2,7 @@
 
 must not panic
 
+import ./dictionary
 import ./trimming { may_be_taken_off, trimmed }
 
 const byte_order_mark = '\u{feff}'
@@ -66,7 +67,11 @@ pub fn parse(text: [u8]) -> List<Str> fails NotUtf8 {
     every i in 1..result.size { result[i - 1] < result[i] }
   }
 
-  claim succeeds == every line in text.lines() { is_utf8(line) }
+  // Nothing that opens as a dictionary is ever taken for a list.
+  claim if dictionary.open(text) returns _ { fails }
+
+  claim succeeds
+    == (not dictionary.has_header(text) and every line in text.lines() { is_utf8(line) })
 
   // Every line that isn't blank is a word once it's trimmed, and nothing else is.
   claim if succeeds {
