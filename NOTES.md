@@ -29,6 +29,7 @@
 13. `update` gains and loses no word but those that I named.
 14. Writing corrections in my capitals never changes which words are reported, or where.
 15. No report shows the same correction twice.
+16. A packed dictionary is never used as a list, and leaves every file as it was.
 
 ## Other rules
 - A list may be in any order. Blank lines and repeats are ignored, and a line that isn't UTF-8 stops
@@ -36,9 +37,10 @@
 - In a list, and with `--lines`, spaces of any kind and byte order marks around a word are ignored.
 - `pack` and `update` replace only a dictionary, which may be damaged after its first five bytes, or an
   empty file. So they can't overwrite a list that has words, even one that came through a pipe.
-- `--add` and `--remove` refuse a dictionary of any version, even a damaged one. So they refuse a list
-  that begins with "STEM" and a control character below the tab, even one that `--unknown` printed. Only
-  the first list that's refused is named, and the added ones are read first.
+- `pack`, `--add` and `--remove` refuse a dictionary of any version, even a damaged one. So they refuse a
+  list that begins with "STEM" and a control character below the tab, even one that `--unknown` printed.
+  Only the first list that's refused is named, and the added ones are read first.
+- A `pack` whose list is OUT itself is refused for that, whatever the file holds.
 - Removing a word takes out just that entry. With `--prose`, "Polish" still passes if "polish" is
   accepted, and "e-mail" always does if "e" and "mail" are.
 - With `--prose`, `--unknown` leaves a word out only for one that's really printed, and not for one

@@ -11,15 +11,14 @@ import crc
 import cursor
 import leb128
 import ./ending_index { EndingIndex }
+import ./header { magic }
 import ./layout { Endings, Layout }
 import ./sizes
 import ./stem_table
 import ./utf8
 
-const magic = "STEM"
 const version = 1
 const checksum_size = 4
-pub const header_size = magic.size + 1
 
 pub table Unreadable | message: LogLine {
   not_a_dictionary   | "this isn't a packed dictionary"
@@ -99,6 +98,9 @@ pub spec fn Dictionary.stores(self, word: [u8]) -> Bool {
 pub fn open(file: [u8]) -> Dictionary fails Unreadable {
   claim never panics
 
+  // Whatever opens has the header, so it's never taken for a word list.
+  claim if succeeds { header.begins(file) }
+
   // A file is refused unless it ends with the checksum of all its other bytes.
   claim if succeeds {
     file.size >= 4 and file.load_le32(file.size - 4) == crc.crc32(0, file[..file.size - 4])
@@ -131,17 +133,11 @@ fn add_chars(bytes: [u8], edit alphabet: Set<Char>) {
   for c in text.chars { alphabet.add(c) }
 }
 
-// Returns true if a file starts as a dictionary of any version does, even a damaged one. Versions
-// stay below the tab, so that a list whose first word is "STEM" doesn't.
-pub fn has_header(file: [u8]) -> Bool {
-  file.size >= header_size and file.starts_with(magic) and file[magic.size] < '\t'
-}
-
 // Returns what's between the version and the checksum.
 fn checked_body(file: [u8]) -> [u8] fails Unreadable {
   if not file.starts_with(magic) { fail :not_a_dictionary }
   end = file.size - checksum_size
-  body = file.slice(header_size, end) else fail :damaged
+  body = file.slice(header.size, end) else fail :damaged
   if file[magic.size] != version { fail :unknown_version }
   if file.load_le32(end) != crc.crc32(0, file[..end]) { fail :damaged }
   body

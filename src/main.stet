@@ -7,6 +7,7 @@ import printf
 import system
 import ./checker { Checker }
 import ./dictionary { Dictionary }
+import ./header
 import ./overview
 import ./packing
 import ./unknown_words
@@ -74,8 +75,8 @@ fn open_list(list: cli.FileOrDash, out: cli.File) -> io.Reader {
 fn is_replaceable(path: Path) -> Bool {
   target = io.stat(path) else return true
   if target.kind != :file or target.size == 0 { return true }
-  header = io.open(path).read_exact(0, dictionary.header_size) else return false
-  dictionary.has_header(header)
+  start = io.open(path).read_exact(0, header.size) else return false
+  header.begins(start)
 }
 
 fn replaceable_path(out: cli.File) -> Path {
@@ -125,10 +126,6 @@ fn read_lists(lists: [cli.File]) -> Set<Text> {
   var words = Set<Text>()
   for list in lists {
     text = io.reader(list.path()).read_all()
-    if dictionary.has_header(text) {
-      fail BadFile { name: list.text(), problem: "this is a packed dictionary, not a word list" }
-    }
-
     listed = word_list.parse(text) catch e { fail BadFile { name: list.text(), problem: "{e}" } }
     for word in listed { words.add(word) }
   }

@@ -2,15 +2,20 @@
 
 must not panic
 
-import ./dictionary
+import ./header
 import ./trimming { may_be_taken_off, trimmed }
 
 const byte_order_mark = '\u{feff}'
 
-pub data NotUtf8 { line_number: Int }
+pub type Refusal = packed | not_utf8(line_number: Int)
 
-NotUtf8 is Shown {
-  fn text(self) -> LogLine { "line {@line_number} isn't UTF-8" }
+Refusal is Shown {
+  fn text(self) -> LogLine {
+    match self {
+      :packed => "this is a packed dictionary, not a word list"
+      :not_utf8(line_number) => "line {line_number} isn't UTF-8"
+    }
+  }
 }
 
 // A list that's joined from several files may have a byte order mark on any line.
@@ -62,16 +67,12 @@ fn split_last(text: Str) -> (Str, Char)? {
 }
 
 // Returns each word once, in the order of their bytes.
-pub fn parse(text: [u8]) -> List<Str> fails NotUtf8 {
+pub fn parse(text: [u8]) -> List<Str> fails Refusal {
   claim if succeeds {
     every i in 1..result.size { result[i - 1] < result[i] }
   }
 
-  // Nothing that opens as a dictionary is ever taken for a list.
-  claim if dictionary.open(text) returns _ { fails }
-
-  claim succeeds
-    == (not dictionary.has_header(text) and every line in text.lines() { is_utf8(line) })
+  claim succeeds == (not header.begins(text) and every line in text.lines() { is_utf8(line) })
 
   // Every line that isn't blank is a word once it's trimmed, and nothing else is.
   claim if succeeds {
@@ -88,10 +89,11 @@ pub fn parse(text: [u8]) -> List<Str> fails NotUtf8 {
     }
   }
 
+  if header.begins(text) { fail :packed }
   var words = List<Str>()
   lines = text.lines()
   for index, bytes in lines {
-    word = word_on(bytes.utf8() else fail NotUtf8 { line_number: index + 1 })
+    word = word_on(bytes.utf8() else fail :not_utf8(index + 1))
     if not word.is_empty() { words.push(word) }
   }
 

@@ -26,5 +26,9 @@ test "of all characters, only spaces and the byte order mark are taken off a lin
 }
 
 test "a line that isn't UTF-8 is refused" {
-  expect parse(['a', '\n', '\n', 'b', 0xe9, '\n']) fails NotUtf8 { line_number: 3 }
+  expect parse(['a', '\n', '\n', 'b', 0xe9, '\n']) fails :not_utf8(3)
+}
+
+test "a dictionary of any version is refused, whatever follows its header" (rest: List<u8>) {
+  expect parse(concat(["STEM", [u8(each(0..9))], rest])) fails :packed
 }
