@@ -676,3 +676,19 @@ test "pack refuses a dictionary as its list, even one that's UTF-8" with scenari
     })
   })
 }
+
+test "a list with only CRs between its words, or in UTF-16, is refused" with scenarios {
+  with_tool(() => {
+    write_file("wide", "w\0a\0l\0k\0\n\0t\0a\0l\0k\0\n\0")
+    write_file("old", "walk\rtalk\r")
+    expect_no_file_changes(() => {
+      expect run_command("pack - -o dict", input: "sing\r\n\nwalk\rtalk\r")
+        == refusal("-: line 3 has a CR or NUL in a word")
+      for name in ["wide", "old"] {
+        refused = refusal("{name}: line 1 has a CR or NUL in a word")
+        expect run_command("pack {name} -o dict") == refused
+        expect run_command("check dict --remove {name}", input: "walk wlak\n") == refused
+      }
+    })
+  })
+}
