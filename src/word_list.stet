@@ -66,13 +66,18 @@ fn split_last(text: Str) -> (Str, Char)? {
   (rest, c)
 }
 
+// A CR or a NUL in a word shows that the list has other line ends, or another encoding.
+spec fn is_well_read(line: [u8]) -> Bool {
+  is_utf8(line) and every code in trimmed(utf8_chars(line)) { code != 0xd and code != 0 }
+}
+
 // Returns each word once, in the order of their bytes.
 pub fn parse(text: [u8]) -> List<Str> fails Refusal {
   claim if succeeds {
     every i in 1..result.size { result[i - 1] < result[i] }
   }
 
-  claim succeeds == (not header.begins(text) and every line in text.lines() { is_utf8(line) })
+  claim succeeds == (not header.begins(text) and every line in text.lines() { is_well_read(line) })
 
   // Every line that isn't blank is a word once it's trimmed, and nothing else is.
   claim if succeeds {

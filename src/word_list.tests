@@ -32,3 +32,25 @@ test "a line that isn't UTF-8 is refused" {
 test "a dictionary of any version is refused, whatever follows its header" (rest: List<u8>) {
   expect parse(concat(["STEM", [u8(each(0..9))], rest])) fails :packed
 }
+
+type Letter = Int where 0 <= it <= 3
+
+// Lays out ASCII as UTF-8, or as UTF-16 or UTF-32 with no byte order mark.
+fn encoded(text: Str, width: Int, is_big_endian: Bool) -> List<u8> {
+  zeros = List.filled(width - 1, u8(0))
+  text.bytes.flat_map(byte => if is_big_endian { zeros + [byte] } else { [byte] + zeros })
+}
+
+test "however a list is saved, it gives the words that I wrote, or it's refused" (
+  spellings: List<List<Letter>>,
+) {
+  lines = spellings.map(letters => letters.map(letter => ["a", "b", "-", "C"][letter]).join(""))
+  (line_end, width) = (each("\n", "\r\n", "\r", "\n\r", "\0"), each(1, 2, 4))
+  saved = encoded(lines.join(line_end), width, each(false, true))
+  words = parse(saved) catch _ {
+    expect width > 1 or not line_end.has('\n')
+    return
+  }
+
+  expect words.map(word => "{word}") == Set.of(lines.filter(line => line != "")).keys().sorted()
+}
