@@ -25,15 +25,18 @@
 11. A removed word is never offered. That goes by the list's spelling, so with `--prose`, a "polish"
     that I kept may be written like the "Polish" that I removed.
 12. If I `--add` all that `--unknown` printed, the same check reports nothing, so long as it has no
-    `--remove`, and the list doesn't begin like a dictionary.
+    `--remove`, and the list isn't refused by rule 16.
 13. `update` gains and loses no word but those that I named.
 14. Writing corrections in my capitals never changes which words are reported, or where.
 15. No report shows the same correction twice.
-16. A packed dictionary is never used as a list, and leaves every file as it was.
+16. A packed dictionary, or a list with a CR or NUL in a word, is never used as a list, and leaves every
+    file as it was.
 
 ## Other rules
-- A list may be in any order. Blank lines and repeats are ignored, and a line that isn't UTF-8 stops
-  the `pack`.
+- A list may be in any order. Blank lines and repeats are ignored.
+- A list is refused for its first line that isn't UTF-8, or has a CR or NUL in its word, even if
+  `--unknown --lines` printed it. A line with both faults is said not to be UTF-8. CRs around a word are
+  spaces, but NULs aren't.
 - In a list, and with `--lines`, spaces of any kind and byte order marks around a word are ignored.
 - `pack` and `update` replace only a dictionary, which may be damaged after its first five bytes, or an
   empty file. So they can't overwrite a list that has words, even one that came through a pipe.
@@ -48,7 +51,8 @@
 - If another run replaces OUT's dictionary during an `update`, the `update` starts over, so two at once
   keep each other's words. A `pack` that saves just as an `update` does may fail with "it's busy", or
   in the last instant be overwritten.
-- An empty dictionary, which an earlier version could pack, still opens.
+- An earlier version could pack an empty dictionary, or words with a CR or NUL. Those still open, and
+  `update` keeps such words. No list can name one, so to drop it, edit what `words` prints and pack that.
 - `pack` and `update` print their summaries to standard error, so that `-o /dev/stdout` gives just the
   dictionary.
 - Words are compared by their characters, with no normalization, so "é" isn't "e" and an accent.
@@ -68,7 +72,8 @@
 - With `--prose`, a word's invisible marks are all kept or all dropped. None is ever added, so a
   listed word that has one isn't matched without it.
 - A report shows a word with its invisible marks, and each counts as a column.
-- A line ends with LF or CR LF. A CR alone doesn't end one, so a list with only those is one word.
+- A line ends with LF or CR LF. A CR alone doesn't end one, so a list with only those between its words
+  is refused.
 - Lines and columns count from 1, and a column counts Unicode characters. Standard input is named `-`.
 - A slip is one character that's left out, added or changed, or two neighbors that are swapped.
 - Corrections come in this order: wrong case, swapped, wrongly doubled or not doubled, left out,

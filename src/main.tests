@@ -32,6 +32,12 @@ fn refusal(message: Str) -> CommandResult {
   CommandResult { exit_code: 2, stderr: "stemspell: {message}\n" }
 }
 
+// An earlier version packed words that have a CR or a NUL.
+fn packed_by_earlier_version(text: Str) -> List<u8> {
+  words = text.lines().map(line => word_list.word_on(line)).filter(word => word != "")
+  packing.pack(Set.of(words.map(word => "{word}")).keys().sorted().map(word => word[..]))
+}
+
 test "a packed list gives back its words" with scenarios {
   with_tool(() => {
     expect run_command("words dict").stdout.lines().sorted() == list.lines().sorted()
@@ -101,7 +107,7 @@ test "endings shows what was learned" with scenarios {
 test "endings prints no control characters" with scenarios {
   with_tool(() => {
     odd = verbs.replace("ing", "\u{1b}[2J").replace("jump", "ju\rmp")
-    expect run_command("pack - -o odd", input: odd).exit_code == 0
+    write_file("odd", packed_by_earlier_version(odd))
     expect run_command("endings odd").stdout
       == "1: - -\u{fffd}[2J -ed -s (3 stems: ju\u{fffd}mp, talk, walk)\n"
   })
@@ -520,6 +526,13 @@ fn scrawl(picks: [u8]) -> Text {
   picks.map(pick => pieces[Int(pick) % pieces.size]).join("")
 }
 
+fn has_cr_in_word(line: Str) -> Bool { word_list.word_on(line).has('\r') }
+
+// Leaves out the lines for which a list would be refused.
+fn usable(text: Str) -> Text {
+  text.split('\n').filter(line => not has_cr_in_word(line)).join("\n")
+}
+
 test "once I add what --unknown printed, nothing is reported" (picks: List<u8>) with scenarios {
   command = "check dict text --add mine {each("", "--prose")} {each("", "--lines")}"
   with_tool(() => {
@@ -528,7 +541,18 @@ test "once I add what --unknown printed, nothing is reported" (picks: List<u8>) 
     found = run_command("{command} --unknown")
     expect found.exit_code == run_command(command).exit_code
     write_file("found", found.stdout)
-    expect run_command("{command} --add found") == CommandResult {}
+    printed = found.stdout.lines()
+    at = printed.find_where(has_cr_in_word) else {
+      expect run_command("{command} --add found") == CommandResult {}
+      return
+    }
+
+    // With --lines, a word may have a CR. It can't be added, but the others can.
+    expect run_command("{command} --add found")
+      == refusal("found: line {at + 1} has a CR or NUL in a word")
+    write_file("found", usable(found.stdout))
+    expect run_command("{command} --add found --unknown").stdout.lines()
+      == printed.filter(has_cr_in_word)
   })
 }
 
@@ -577,10 +601,10 @@ test "update counts in plain digits, and learns the sets afresh" with scenarios 
   })
 }
 
-test "update keeps the words of an earlier version, even one that ends with a space"
+test "update keeps the words of an earlier version, even with a last space, a CR or a NUL"
     with scenarios {
   with_tool(() => {
-    for words in [List<Str>(), ["b\u{a0}"]] {
+    for words in [List<Str>(), ["b\u{a0}"], ["b\0", "c\rd"]] {
       write_file("dict", packing.pack(words))
       expect run_command("update dict -o dict --add other").exit_code == 0
       expect run_command("words dict").stdout.lines() == ["a"] + words
@@ -592,6 +616,7 @@ test "an update that's refused creates and replaces nothing" with scenarios {
   out = each("dict", "fresh")
   with_own_lists(() => {
     write_file("latin1", ['a', '\n', 0xe9])
+    write_file("misread", "a\nb\rc\n")
     write_file("cut", (read_file_bytes("dict") else panic("it was packed"))[..20])
     expect_no_file_changes(
       () => for (arguments, message) in [
@@ -599,6 +624,8 @@ test "an update that's refused creates and replaces nothing" with scenarios {
         ("dict --add team --remove team --remove list", "dict: no words would be left"),
         ("dict --add missing", "missing: no such file or folder"),
         ("dict --remove latin1", "latin1: line 2 isn't UTF-8"),
+        ("dict --add misread", "misread: line 2 has a CR or NUL in a word"),
+        ("dict --remove misread", "misread: line 2 has a CR or NUL in a word"),
         ("dict --add cut", "cut: this is a packed dictionary, not a word list"),
         ("dict --add dict", "dict: this is a packed dictionary, not a word list"),
         ("cut --add mine", "cut: this dictionary is damaged"),
@@ -629,10 +656,10 @@ test "checking with my lists gives what checking after the update gives" (
   options = each("", "--prose", "--lines", "--unknown --prose")
   (theirs, mine, banned) = (scrawl(packed), scrawl(added), scrawl(removed) + "\ngo\n")
   with_tool(() => {
-    write_file("mine", mine)
-    write_file("banned", banned)
+    write_file("mine", usable(mine))
+    write_file("banned", usable(banned))
     write_file("text", "{theirs}\n{mine}\n{banned}")
-    expect run_command("pack - -o dict", input: "go\ngoes\n{theirs}").exit_code == 0
+    write_file("dict", packed_by_earlier_version("go\ngoes\n{theirs}"))
     before = run_command("check dict text {options} --add mine --remove banned")
     expect run_command("update dict -o dict --add mine --remove banned").exit_code == 0
     expect run_command("check dict text {options}") == before

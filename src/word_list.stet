@@ -7,13 +7,14 @@ import ./trimming { may_be_taken_off, trimmed }
 
 const byte_order_mark = '\u{feff}'
 
-pub type Refusal = packed | not_utf8(line_number: Int)
+pub type Refusal = packed | not_utf8(line_number: Int) | cr_or_nul(line_number: Int)
 
 Refusal is Shown {
   fn text(self) -> LogLine {
     match self {
       :packed => "this is a packed dictionary, not a word list"
       :not_utf8(line_number) => "line {line_number} isn't UTF-8"
+      :cr_or_nul(line_number) => "line {line_number} has a CR or NUL in a word"
     }
   }
 }
@@ -66,7 +67,17 @@ fn split_last(text: Str) -> (Str, Char)? {
   (rest, c)
 }
 
-// A CR or a NUL in a word shows that the list has other line ends, or another encoding.
+// These show that a list has other line ends, or another encoding.
+fn has_cr_or_nul(word: Str) -> Bool {
+  claim result == any code in utf8_chars(word) { code == 0xd or code == 0 }
+
+  for c in word.chars {
+    if c is '\r' | '\0' { return true }
+  }
+
+  false
+}
+
 spec fn is_well_read(line: [u8]) -> Bool {
   is_utf8(line) and every code in trimmed(utf8_chars(line)) { code != 0xd and code != 0 }
 }
@@ -99,6 +110,7 @@ pub fn parse(text: [u8]) -> List<Str> fails Refusal {
   lines = text.lines()
   for index, bytes in lines {
     word = word_on(bytes.utf8() else fail :not_utf8(index + 1))
+    if has_cr_or_nul(word) { fail :cr_or_nul(index + 1) }
     if not word.is_empty() { words.push(word) }
   }
 

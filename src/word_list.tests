@@ -19,6 +19,11 @@ test "of all characters, only spaces and the byte order mark are taken off a lin
   for code in 0..=0x10ffff {
     c = Char.of(u32(code)) else continue
     if c == '\n' { continue }
+    if c is '\r' | '\0' {
+      expect parse("{c}a{c}b{c}") fails :cr_or_nul(1)
+      continue
+    }
+
     is_dropped = code == 0xfeff or spaces.chunks(2).any(range => range[0] <= code <= range[1])
     line = "{c}a{c}b{c}"
     expect parse(line) == [if is_dropped { "a{c}b" } else { line }]
@@ -27,6 +32,17 @@ test "of all characters, only spaces and the byte order mark are taken off a lin
 
 test "a line that isn't UTF-8 is refused" {
   expect parse(['a', '\n', '\n', 'b', 0xe9, '\n']) fails :not_utf8(3)
+}
+
+test "CRs around a word are ignored, but not NULs" {
+  expect parse("walk\r\n\rtalk\r\r\n \r \nsing \r ") == ["sing", "talk", "walk"]
+  expect parse("a\n{each("\0", "\0b", "b\0", "b \r c")}\n") fails :cr_or_nul(2)
+}
+
+test "only the first bad line is named, and first of all for not being UTF-8" {
+  expect parse(['a', 0, '\n', 0xe9]) fails :cr_or_nul(1)
+  expect parse([0xe9, '\n', 'a', 0]) fails :not_utf8(1)
+  expect parse(['\n', 'a', '\r', 0, 0xe9]) fails :not_utf8(2)
 }
 
 test "a dictionary of any version is refused, whatever follows its header" (rest: List<u8>) {
