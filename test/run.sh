@@ -53,6 +53,12 @@ cmp expected piped
 "$PROGRAM" update dict --add mine -o /dev/stdout 2> err > redirected
 cmp expected redirected
 
+# A pipe can't be my list or my dictionary, and my document too.
+echo wlak | expect_exit 2 "$PROGRAM" check dict --remove /dev/stdin
+expect_text err 'stemspell: /dev/stdin: this pipe can only be read once'
+cat dict | expect_exit 2 "$PROGRAM" check /dev/stdin
+expect_text err 'stemspell: /dev/stdin: this pipe can only be read once'
+
 # A link to an empty list isn't overwritten, and one to a dictionary is followed.
 : > empty
 ln -s empty soft
