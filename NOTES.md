@@ -31,6 +31,7 @@
 15. No report shows the same correction twice.
 16. A packed dictionary, or a list with a CR or NUL in a word, is never used as a list, and leaves every
     file as it was.
+17. `check` never passes a document because its pipe was used up as a list or a dictionary.
 
 ## Other rules
 - A list may be in any order. Blank lines and repeats are ignored.
@@ -43,6 +44,9 @@
 - `pack`, `--add` and `--remove` refuse a dictionary of any version, even a damaged one. So they refuse a
   list that begins with "STEM" and a control character below the tab, even one that `--unknown` printed.
   Only the first list that's refused is named, and the added ones are read first.
+- A pipe that's the dictionary or a list, and is to be read again, is refused before any file is read, so
+  that message comes before any other about a file. Two documents may share a pipe, and the first gets
+  all of it. A terminal isn't a pipe.
 - A `pack` whose list is OUT itself is refused for that, whatever the file holds.
 - Removing a word takes out just that entry. With `--prose`, "Polish" still passes if "polish" is
   accepted, and "e-mail" always does if "e" and "mail" are.

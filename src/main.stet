@@ -137,6 +137,32 @@ fn read_changes(lists: Lists) -> Changes {
   Changes { added: read_lists(lists.add), removed: read_lists(lists.remove) }
 }
 
+// Returns the pipe that a path leads to, if any. A path that can't be looked up can't be read
+// either, and is reported when its turn comes.
+fn pipe_at(path: Path) -> io.Stat? {
+  target = try (io.stat(path) catch _ { return none })
+  if target.kind == :pipe { target } else { none }
+}
+
+// Reading a pipe uses it up, so whatever came next from the same one would seem to be empty. This
+// opens nothing, since a named pipe could wait forever for a second writer.
+fn refuse_shared_pipes(source: cli.File, lists: Lists, documents: [Path]) {
+  files: List<cli.File> = [source] + lists.add + lists.remove
+  for at, file in files {
+    pipe = pipe_at(file.path()) else continue
+    later = files[at + 1..].map(other => other.path()) + documents
+    if later.any(path => pipe_at(path) is some(other) and other.is_same_file(pipe)) {
+      fail BadFile { name: file.text(), problem: "this pipe can only be read once" }
+    }
+  }
+}
+
+// Returns a path for each document that's to be read, even for standard input.
+fn document_paths(files: [cli.FileOrDash]) -> List<Path> {
+  stdin: Path = "/dev/stdin"
+  if files.is_empty() { [stdin] } else { files.map(file => file.path() else stdin) }
+}
+
 fn with_dictionary<E>(file: cli.File, use: fn(Dictionary) -> u8 fails E) -> u8 {
   bytes = io.read(file.path())
   opened = dictionary.open(bytes) catch e {
@@ -201,6 +227,7 @@ fn update(source: cli.File, out: cli.File, lists: Lists) -> u8 {
   claim never uses files except [files.read, save_updated]
   claim never uses Stdout
 
+  refuse_shared_pipes(source, lists, documents: [])
   changes = read_changes(lists)
   for list in lists.add + lists.remove {
     if io.is_same_file(list.path(), out.path()) { fail overwrites_list(out) }
@@ -301,9 +328,12 @@ fn run(command: Command) -> u8 {
   match command {
     :pack(list, options) => pack(list, options.out)
     :update(file, options, lists) => update(file, options.out, lists)
-    :check(file, documents, options, lists) => with_dictionary(file, packed => {
-      check(Vocabulary(packed, read_changes(lists)), options, documents)
-    })
+    :check(file, documents, options, lists) => {
+      refuse_shared_pipes(file, lists, document_paths(documents))
+      with_dictionary(file, packed => {
+        check(Vocabulary(packed, read_changes(lists)), options, documents)
+      })
+    }
     :words(file) => with_dictionary(file, print_words)
     :endings(file) => with_dictionary(file, print_endings)
   }
