@@ -719,3 +719,40 @@ test "a list with only CRs between its words, or in UTF-16, is refused" with sce
     })
   })
 }
+
+const heading_words =
+  "walk\r\n\rtalk\r\r\nParis\nApril\napis\nLondon\nMcDonald\nπρος\nμέσα\nοδός\nμας\n"
+
+// Runs `check --prose` with a dictionary that has names and Greek words.
+fn heading_report(options: Str, document: Str) -> List<Text> {
+  packed = run_command("pack - -o headings", input: heading_words)
+  expect packed.exit_code == 0 and packed.stderr.starts_with("packed 11 words")
+  checked = run_command("check headings --prose {options}", input: document)
+  expect checked.exit_code == 1 and checked.stderr == ""
+  checked.stdout.lines().map(line => "{line}")
+}
+
+test "a name is offered when I mistype its start" with scenarios {
+  with_tool(() => {
+    expect heading_report("", "APRIS OPARIS Apris apris\nOLNDON Ol\u{ad}ndon MCDONALD\n") == [
+      "-:1:1: APRIS -> PARIS, APIS, APRIL",
+      "-:1:7: OPARIS -> PARIS",
+      "-:1:14: Apris -> Paris, Apis, April",
+      "-:1:20: apris -> apis",
+      "-:2:1: OLNDON -> LONDON",
+      "-:2:8: Ol\u{ad}ndon -> London",
+      "-:2:16: MCDONALD -> McDonald",
+    ]
+
+    write_file("mine", "Bob's\nNew york\nİzmir\n")
+    write_file("banned", "Paris\n")
+    text = "Obb’s\nEnw york\nIzmri\nApris\nCmDonald\n"
+    expect heading_report("--lines --add mine --remove banned", text) == [
+      "-:1:1: Obb’s -> Bob's",
+      "-:2:1: Enw york -> New york",
+      "-:3:1: Izmri -> İzmir",
+      "-:4:1: Apris -> Apis, April",
+      "-:5:1: CmDonald",
+    ]
+  })
+}
