@@ -1,7 +1,7 @@
 // Compares the checker with a plain list, with and without --prose.
 import ./dictionary
 import ./packing
-import ./samples { is_one_slip }
+import ./samples { is_one_slip, slip_place }
 import ./vocabulary { Changes }
 
 // `plain` is what a key becomes without its capital or its curl.
@@ -74,6 +74,18 @@ fn shown(listed: [Text], word: [Key], entry: [Key], is_prose: Bool) -> Text {
   typed_text(if passes { styled } else { entry })
 }
 
+// Returns what a word may be one slip from, to get this entry. If it begins with a capital, a name
+// counts with a small first letter too.
+fn targets(word: [Key], entry: [Key], is_prose: Bool) -> List<Text> {
+  var found: List<Text> = [typed_text(entry)]
+  starts_big = word.first_where(key => key != :soft)?.is_capital else false
+  if is_prose and starts_big and entry[0].is_capital and not entry[1..].any(key => key.is_capital) {
+    found.push(plain_text(entry[..1]) + typed_text(entry[1..]))
+  }
+
+  found
+}
+
 // Returns the corrections, or none if the word isn't reported.
 fn Checker.verdict(edit self, word: Word) -> List<Text>? {
   var verdict: List<Text>? = none
@@ -94,7 +106,10 @@ fn compare_with_list(list: [Word], document: [Word], is_prose: Bool) {
     verdict = speller.verdict(word)
     expect (verdict is none) == meant.any(entry => listed.has(entry))
     offered = verdict else continue
-    near = list.filter(entry => meant.any(each => is_one_slip(each, typed_text(entry))))
+    near = list.filter(entry => {
+      targets(word, entry, is_prose).any(target => meant.any(each => is_one_slip(each, target)))
+    })
+
     expect offered.sorted()
       == Set.of(near.map(entry => shown(listed, word, entry, is_prose))).keys().sorted()
 
@@ -127,6 +142,31 @@ test "so are those of every word of up to three characters" {
   compare_with_list(list, words, each(false, true))
 }
 
+fn is_big(c: Char) -> Bool {
+  unicode.is_upper(c) or unicode.category(c) == :titlecase_letter
+}
+
+// Compares a word with every entry, in every way that --prose allows, and returns those that are
+// one slip away. The likeliest come first, and one may come more than once.
+fn ranked_entries(listed: [Text], word: Str) -> List<Text> {
+  (style, readings) = (capitals.style_of(word), prose.readings(word))
+  var found = List<((Int, Bool), Text)>()
+  for entry in listed {
+    var pairs = readings.map(reading => (reading, entry))
+    chars = entry.char_list()
+    if style != :as_listed and is_big(chars[0]) and chars.count(is_big) == 1 {
+      small = text_of([unicode.lower_char(chars[0])] + chars[1..])
+      pairs.append(readings.map(reading => (reading, small)))
+    }
+
+    for (typed, meant) in pairs {
+      if slip_place(typed, meant) is some(place) { found.push((place, entry)) }
+    }
+  }
+
+  found.sorted().map(pair => pair.1)
+}
+
 test "my capitals keep the order of the corrections, and -n counts those that are shown" (
   list: Words,
   document: Words,
@@ -140,7 +180,7 @@ test "my capitals keep the order of the corrections, and -n counts those that ar
   var speller = Checker(accepted, Options { prose: true, lines: true, suggestions: limit })
   for word in document {
     offered = speller.verdict(word) else continue
-    as_listed = corrections.suggest(accepted, prose.readings(typed_text(word)), listed.size)
+    as_listed = ranked_entries(listed, typed_text(word))
     in_order = Set.of(as_listed.map(entry => shown(listed, word, entries[entry], true))).keys()
     expect offered == in_order.first_items(limit)
   }
@@ -238,6 +278,70 @@ test "a correction that I paste in is never reported, and none is shown twice" (
   expect found.all(report => Set.of(report.offered).size == report.offered.size)
   expect reports_with(list, Changes {}, options, found.flat_map(report => report.offered))
     .is_empty()
+}
+
+// Few characters, so that words overlap. Each set has some that don't pair off as "a" and "A" do.
+const alphabets = [
+  "abAB",
+  "aAσςΣ",
+  "iIıİ\u{307}",
+  "sSßẞa",
+  "aAǆǅǄ",
+  "kK\u{212a}ℂª",
+  "aA'’\u{ad}1",
+  "ιΙΐ\u{308}\u{301}",
+]
+
+fn expect_ranked_as_by_list(list: [Text], changes: Changes, lines: [Text]) {
+  listed = Set.of(list + changes.added.keys()).keys().filter(word => not changes.removed.has(word))
+  options = Options { prose: true, lines: true, suggestions: listed.size }
+  for report in reports_with(list, changes, options, lines) {
+    expected = ranked_entries(listed, report.word).map(entry => {
+      styled = capitals.style_of(report.word).apply(entry)
+      if prose.readings(styled).any(reading => listed.has(reading)) { styled } else { entry }
+    })
+
+    expect (report.word, report.offered) == (report.word, Set.of(expected).keys())
+  }
+}
+
+test "with --prose, no correction is missed or out of order, whatever the letters" (
+  words: List<(List<u8>, Placing)>,
+) {
+  letters = each(alphabets).char_list()
+  placed = words.first_items(12).filter(word => not word.0.is_empty()).map(((picks, placing)) => {
+    (text_of(picks.first_items(4).map(pick => letters[Int(pick) % letters.size])), placing)
+  })
+
+  // Each word is typed with a slip at each end, and then in capitals and with a first one.
+  lines = placed.flat_map(word => {
+    chars = word.0.char_list()
+    slipped = [
+      chars[1..] + chars[..1],
+      chars.first_items(2).reversed() + chars[min(2, chars.size)..],
+    ] + letters.flat_map(c => [[c] + chars, chars + [c]])
+    slipped
+      .map(each => text_of(each))
+      .flat_map(text => [unicode.upper(text), Style.first_capital.apply(unicode.lower(text)), text])
+  })
+
+  added = placed.filter(word => word.1.is_added).map(word => word.0)
+  removed = placed.filter(word => word.1.is_removed and word.1.is_packed).map(word => word.0)
+  list = placed.filter(word => word.1.is_packed or not word.1.is_added).map(word => word.0)
+  expect_ranked_as_by_list(list, Changes { added: Set.of(added), removed: Set.of(removed) }, lines)
+}
+
+test "nor is one for any word of up to three of those letters" {
+  letters = each(alphabets).char_list()
+  var words = letters.map(c => "{c}")
+  for at in 0..letters.size * (letters.size + 1) {
+    for c in letters { words.push("{words[at]}{c}") }
+  }
+
+  step = each(3, 7, 13)
+  first = each(0..3)
+  list = List.filled_by(words.size / step, i => words[first + step * i])
+  expect_ranked_as_by_list(list, Changes {}, words)
 }
 
 test "a listed word passes by itself, wherever it has invisible marks" (gaps: [List<Mark>; 8]) {

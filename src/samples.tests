@@ -1,6 +1,7 @@
 // Generated words, and slow, plain ways to measure a set and to tell a slip, for the tests of
 // several modules.
 
+import unicode
 import ./dictionary
 import ./layout { Layout }
 import ./stem_table { Entry }
@@ -73,4 +74,21 @@ pub fn is_one_slip(a: Str, b: Str) -> Bool {
     ([p, q], [r, s]) => p == s and q == r
     else => false
   }
+}
+
+// A slip's place in the order that NOTES.md gives: its kind, and then whether the start changes.
+pub fn slip_place(typed: Str, meant: Str) -> (Int, Bool)? {
+  if not is_one_slip(typed, meant) { return none }
+  (x, y) = (typed.char_list(), meant.char_list())
+  at = x.common_prefix(y).size
+  longer = if x.size > y.size { x } else { y }
+  kind = if x.size != y.size {
+    if longer.get(at - 1) == longer[at] { 2 } else if x.size < y.size { 3 } else { 4 }
+  } else if x[at + 1..] != y[at + 1..] {
+    1
+  } else {
+    if y[at] == unicode.lower_char(x[at]) or y[at] == unicode.upper_char(x[at]) { 0 } else { 5 }
+  }
+
+  (kind, at == 0)
 }
