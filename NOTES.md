@@ -82,7 +82,10 @@
 - A slip is one character that's left out, added or changed, or two neighbors that are swapped.
 - Corrections come in this order: wrong case, swapped, wrongly doubled or not doubled, left out,
   added, changed. Within each, those that keep the first letter come first. The order goes by the
-  list's spelling.
+  list's spelling. One that's found in several ways takes its earliest place.
+- With `--prose`, a word that begins with a capital also gets each name that would be one slip away if
+  its first letter were small. A name is a listed word whose only capital is its first character. It's
+  ranked by that slip, and among equals by the list's spelling, capital and all.
 - With `--prose`, a word that begins with a capital, has another and has no small letter gets its
   corrections all in capitals. Any other that begins with a capital gets a capital for their first
   letter, unless they have one of their own. Its invisible marks don't count.

@@ -33,6 +33,15 @@ pub fn Style.apply(self, entry: Str) -> Text {
   }
 }
 
+// Returns a name with a small first letter. A name is an entry whose only capital is its first
+// character.
+pub fn small_name(entry: Str) -> Text? {
+  first = try entry.chars.first()
+  rest = entry[first.utf8_size()..]
+  if not is_capital(first) or rest.chars.any(is_capital) { return none }
+  "{unicode.lower_char(first)}{rest}"
+}
+
 // A letter such as "ǅ", which is for the start of a word, counts too.
 fn is_capital(c: Char) -> Bool {
   unicode.is_upper(c) or unicode.category(c) == :titlecase_letter

@@ -46,3 +46,9 @@ test "one that has a capital of its own gets no first one" {
   expect Style.first_capital.apply(entry) == entry
   expect Style.all_capitals.apply("iPhone") == "IPHONE"
 }
+
+test "a name has one capital, which is its first character" {
+  (entry, small) = each(("Paris", "paris"), ("A", "a"), ("İzmir", "izmir"), ("ǅep", "ǆep"))
+  expect small_name(entry) == small
+  expect small_name(each("", "paris", "McDonald", "iPhone", "'Tis", "New York")) is none
+}

@@ -51,10 +51,10 @@ spec fn passes(accepted: Vocabulary, options: Options, word: Str) -> Bool {
   if options.prose { accepted.passes_in_prose(word) } else { accepted.accepts(word) }
 }
 
-// The word is one slip from what was typed, or with --prose, from something that it may stand for.
+// The word is one slip from what was typed, or with --prose, near something that it may stand for.
 spec fn is_near(options: Options, typed: Str, word: Str) -> Bool {
   if options.prose {
-    any reading in prose.readings(typed) { differ_by_slip(reading, word) }
+    corrections.is_near(prose.readings(typed), capitals.style_of(typed), word)
   } else {
     differ_by_slip(typed, word)
   }

@@ -18,8 +18,19 @@ type Slip = wrong_case | swapped | wrong_doubling | left_out | extra | wrong_let
 
 data Correction { word: Text, slip: Slip, changes_start: Bool }
 
-// Returns the likeliest accepted words that are one slip from any reading of what was typed.
-// They're written in the given style, and those that come out alike count once.
+// The entry is one slip from a reading of what was typed. If that begins with a capital, a name may
+// be so with a small first letter instead.
+pub spec fn is_near(readings: [Text], style: Style, entry: Str) -> Bool {
+  any typed in readings {
+    differ_by_slip(typed, entry)
+      or (style != :as_listed
+        and capitals.small_name(entry) is some(small)
+        and differ_by_slip(typed, small))
+  }
+}
+
+// Returns the likeliest accepted words that are near what was typed. They're written in the given
+// style, and those that come out alike count once.
 pub fn suggest(
   accepted: Vocabulary,
   readings: [Text],
@@ -29,7 +40,7 @@ pub fn suggest(
   claim every word in result {
     any entry: Text {
       accepted.accepts(entry)
-        and (any typed in readings { differ_by_slip(typed, entry) })
+        and is_near(readings, style, entry)
         and word == style.write(accepted, entry)
     }
   }
@@ -40,26 +51,16 @@ pub fn suggest(
 
   if limit == 0 { return [] }
   var found = List<Correction>()
-  for typed in readings {
-    invariant every each in found { accepted.accepts(each.word) }
+  for word in candidates(accepted, readings, style) {
     invariant every each in found {
-      any reading in readings { differ_by_slip(reading, each.word) }
+      accepted.accepts(each.word) and is_near(readings, style, each.word)
     }
 
-    each_candidate(accepted, typed, word => {
-      invariant every each in found { accepted.accepts(each.word) }
-      invariant every each in found {
-        any reading in readings { differ_by_slip(reading, each.word) }
-      }
-
-      if accepted.accepts(word) and slip_between(typed, word) is some(slip) {
-        found.push(Correction {
-          word,
-          slip,
-          changes_start: word.chars.first() != typed.chars.first(),
-        })
-      }
-    })
+    if not accepted.accepts(word) { continue }
+    found.append(corrections_to(word, word, readings))
+    if style != :as_listed and capitals.small_name(word) is some(small) {
+      found.append(corrections_to(word, small, readings))
+    }
   }
 
   // People seldom get the first letter wrong.
@@ -71,6 +72,21 @@ pub fn suggest(
   }
 
   best
+}
+
+// Returns a word as a correction for each reading that's one slip from this form of it.
+fn corrections_to(word: Str, form: Str, readings: [Text]) -> List<Correction> {
+  claim every each in result {
+    each.word == word and any typed in readings { differ_by_slip(typed, form) }
+  }
+
+  var found = List<Correction>()
+  for typed in readings {
+    slip = slip_between(typed, form) else continue
+    found.push(Correction { word, slip, changes_start: form.chars.first() != typed.chars.first() })
+  }
+
+  found
 }
 
 // Returns the slip that turns `meant` into `typed`, or none if it takes more or fewer than one.
@@ -101,6 +117,42 @@ fn slip_between(typed: Str, meant: Str) -> Slip? {
   }
 
   none
+}
+
+// Returns some texts, which include each accepted word that's near what was typed.
+fn candidates(accepted: Vocabulary, readings: [Text], style: Style) -> Set<Text> {
+  var found = Set<Text>()
+  for typed in readings {
+    add_neighbors(accepted, typed, edit found)
+    if style != :as_listed { add_names(accepted, typed, readings, edit found) }
+  }
+
+  found
+}
+
+// Adds each accepted word that's one slip from `typed`.
+fn add_neighbors(accepted: Vocabulary, typed: Str, edit found: Set<Text>) {
+  each_candidate(accepted, typed, word => {
+    if accepted.accepts(word) and slip_between(typed, word) is not none { found.add(word) }
+  })
+}
+
+// Adds the names that are one slip from `typed` with a small first letter, unless they're a
+// reading's neighbors as they are. That leaves those whose first letter was typed second, and those
+// whose capital isn't the one that was typed, as "İ" isn't "I".
+fn add_names(accepted: Vocabulary, typed: Str, readings: [Text], edit found: Set<Text>) {
+  var rest = typed
+  first = rest.next_char() else return
+  for capital in accepted.capitals_of(first) {
+    name = "{capital}{rest}"
+    if not readings.has(name) { add_neighbors(accepted, name, edit found) }
+  }
+
+  second = rest.next_char() else return
+  for capital in accepted.capitals_of(second) {
+    found.add("{capital}{rest}")
+    found.add("{capital}{first}{rest}")
+  }
 }
 
 // Calls `visit` with some texts, which include each accepted word that's one slip from `typed`.

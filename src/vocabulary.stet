@@ -1,6 +1,7 @@
 // The accepted words: a dictionary's and those that the user adds, less those that they remove. The
 // dictionary stays packed, and the user's words are looked up beside it.
 
+import unicode
 import ./dictionary { Dictionary }
 import ./prose
 
@@ -18,6 +19,7 @@ pub type Vocabulary {
   pub readonly changes: Changes,
   pub readonly alphabet: List<Char>,  // Has every character of the accepted words.
   pub readonly longest_word: Int,     // No accepted word has more bytes than this.
+  capitals: Map<Char, List<Char>>,    // The alphabet's capitals, by their small letters.
 }
 
 pub fn Vocabulary.new(packed: read Dictionary, take changes: Changes) -> Vocabulary {
@@ -29,8 +31,13 @@ pub fn Vocabulary.new(packed: read Dictionary, take changes: Changes) -> Vocabul
     longest_word = max(longest_word, word.size)
   }
 
-  Vocabulary { packed, changes, alphabet: alphabet.keys(), longest_word }
+  capitals =
+    alphabet.keys().filter(c => unicode.lower_char(c) != c).group_by(c => unicode.lower_char(c))
+  Vocabulary { packed, changes, alphabet: alphabet.keys(), longest_word, capitals }
 }
+
+// Returns the characters of the alphabet that are capitals of this small letter.
+pub fn Vocabulary.capitals_of(self, small: Char) -> [Char] { @capitals.get(small) else [] }
 
 pub inline fn Vocabulary.accepts(self, word: Str) -> Bool {
   claim result == is_accepted(@packed, @changes, word)
