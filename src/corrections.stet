@@ -143,13 +143,13 @@ fn add_neighbors(accepted: Vocabulary, typed: Str, edit found: Set<Text>) {
 fn add_names(accepted: Vocabulary, typed: Str, readings: [Text], edit found: Set<Text>) {
   var rest = typed
   first = rest.next_char() else return
-  for capital in accepted.capitals_of(first) {
+  for capital in accepted.cases.capitals_of(first) {
     name = "{capital}{rest}"
     if not readings.has(name) { add_neighbors(accepted, name, edit found) }
   }
 
   second = rest.next_char() else return
-  for capital in accepted.capitals_of(second) {
+  for capital in accepted.cases.capitals_of(second) {
     found.add("{capital}{rest}")
     found.add("{capital}{first}{rest}")
   }

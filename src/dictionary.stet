@@ -248,6 +248,16 @@ fn has_ending(endings: Endings, ending: [u8]) -> Bool {
   at < endings.size and endings[at] == ending
 }
 
+// Returns true if some word begins with these bytes.
+pub fn Dictionary.has_beginning(self, start: [u8]) -> Bool {
+  for split in max(start.size - @endings.longest, 1)..start.size {
+    set = @stems.find(start[..split]) else continue
+    if @sets[set].any(ending => ending.starts_with(start[split..])) { return true }
+  }
+
+  @stems.has_beginning(start)
+}
+
 pub fn Dictionary.each_stem<E>(self, visit: fn(stem_table.Entry) fails E) fails E {
   @stems.each_entry(visit)
 }

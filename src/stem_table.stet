@@ -266,6 +266,16 @@ pub inline fn Table.find(self, stem: [u8]) -> Size? {
   if @filter.may_have(hash.of(stem)) { @search(stem) } else { none }
 }
 
+// Returns true if some stem begins with these bytes.
+pub fn Table.has_beginning(self, start: [u8]) -> Bool {
+  var row = if @bookmark_for(start) is some(bookmark) { copy bookmark } else { Row {} }
+  while row.stem.less(start) and row.next < @bytes.size {
+    _ = row.advance(@bytes) catch _ { panic("the table was checked when it was opened") }
+  }
+
+  row.stem.starts_with(start)
+}
+
 // Returns the last bookmark that isn't after the stem.
 fn Table.bookmark_for(self, stem: [u8]) -> read Row? {
   from self

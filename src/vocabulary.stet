@@ -2,6 +2,7 @@
 // dictionary stays packed, and the user's words are looked up beside it.
 
 import unicode
+import ./case_index { CaseIndex }
 import ./dictionary { Dictionary }
 import ./prose
 
@@ -19,7 +20,7 @@ pub type Vocabulary {
   pub readonly changes: Changes,
   pub readonly alphabet: List<Char>,  // Has every character of the accepted words.
   pub readonly longest_word: Int,     // No accepted word has more bytes than this.
-  capitals: Map<Char, List<Char>>,    // The alphabet's capitals, by their small letters.
+  pub readonly cases: CaseIndex,
 }
 
 pub fn Vocabulary.new(packed: read Dictionary, take changes: Changes) -> Vocabulary {
@@ -31,13 +32,9 @@ pub fn Vocabulary.new(packed: read Dictionary, take changes: Changes) -> Vocabul
     longest_word = max(longest_word, word.size)
   }
 
-  capitals =
-    alphabet.keys().filter(c => unicode.lower_char(c) != c).group_by(c => unicode.lower_char(c))
-  Vocabulary { packed, changes, alphabet: alphabet.keys(), longest_word, capitals }
+  cases = CaseIndex(alphabet.keys(), changes.added)
+  Vocabulary { packed, changes, alphabet: alphabet.keys(), longest_word, cases }
 }
-
-// Returns the characters of the alphabet that are capitals of this small letter.
-pub fn Vocabulary.capitals_of(self, small: Char) -> [Char] { @capitals.get(small) else [] }
 
 pub inline fn Vocabulary.accepts(self, word: Str) -> Bool {
   claim result == is_accepted(@packed, @changes, word)
@@ -66,6 +63,12 @@ pub fn Vocabulary.each_candidate_of_size(self, least: Int, most: Int, visit: fn(
   for word in @changes.added {
     if least <= word.size <= most { visit(word) }
   }
+}
+
+// Returns the accepted words that come out as this heading when they're written all in capitals.
+pub fn Vocabulary.spellings_of(self, heading: Str) -> List<Text> {
+  @cases.possible_spellings(@packed, heading)
+    .filter(word => { @accepts(word) and unicode.upper(word) == heading })
 }
 
 // Spells out each accepted word once, in the order of their bytes.

@@ -48,3 +48,31 @@ test "a word that a file stores twice comes out once" {
   packed = dictionary.open(file)
   expect Vocabulary(packed, Changes {}).words() == ["a", "as"]
 }
+
+test "a heading leads to each accepted word that's written so in capitals" {
+  words: List<Text> = [
+    "LaTeX", "Straße", "latex", "latexes", "straSSe", "strasse", "ΐ", "προς", "προσ",
+  ]
+  at = each(0..=words.size)
+  file = packing.pack(words[..at].map(word => word[..]))
+  packed = dictionary.open(file)
+  accepted =
+    Vocabulary(packed, Changes { added: Set.of(words[at..]), removed: Set.of(["straSSe"]) })
+  expect accepted.spellings_of("LATEX").sorted() == ["LaTeX", "latex"]
+  expect accepted.spellings_of("STRASSE").sorted() == ["Straße", "strasse"]
+  expect accepted.spellings_of("ΠΡΟΣ").sorted() == ["προς", "προσ"]
+  expect accepted.spellings_of("Ι\u{308}\u{301}") == ["ΐ"]
+  expect accepted.spellings_of(each("", "LATE", "LATEXE", "latex")).is_empty()
+}
+
+test "it does wherever the words are cut into stems and endings" (language: Language) {
+  words =
+    language.words().flat_map(word => [word, word.replace("ss", "ß"), word.replace("in", "ıN")])
+  listed = Set.of(words).keys().sorted()
+  file = packing.pack(listed.map(word => word[..]))
+  packed = dictionary.open(file)
+  accepted = Vocabulary(packed, Changes {})
+  for heading, spellings in listed.group_by(word => unicode.upper(word)) {
+    expect accepted.spellings_of(heading).sorted() == spellings
+  }
+}

@@ -1,0 +1,56 @@
+// Leads from a heading, which is a text all in capitals, back to the ways that a list may spell it.
+// "STRASSE" may be listed as "strasse", "Straße" or "straSSe".
+
+import unicode
+import ./dictionary { Dictionary }
+
+pub type CaseIndex {
+  // The alphabet's capitals, by their small letters.
+  capitals: Map<Char, List<Char>>,
+  // All of the alphabet, by each character that it has in a heading.
+  sources: Map<Char, List<Char>>,
+  // The added words by their headings, unless they are just that heading in small letters.
+  added: Map<Text, List<Text>>,
+}
+
+pub fn CaseIndex.new(alphabet: [Char], added: Set<Text>) -> CaseIndex {
+  var index = CaseIndex { capitals: Map(), sources: Map(), added: Map() }
+  for c in alphabet {
+    small = unicode.lower_char(c)
+    if small != c { index.capitals.get_or_insert(small, []).push(c) }
+    for part in unicode.upper("{c}").chars { index.sources.get_or_insert(part, []).push_unique(c) }
+  }
+
+  for word in added {
+    heading = unicode.upper(word)
+    if unicode.lower(heading) != word { index.added.get_or_insert(heading, []).push(word) }
+  }
+
+  index
+}
+
+// Returns the characters of the alphabet that are capitals of this small letter.
+pub fn CaseIndex.capitals_of(self, small: Char) -> [Char] { @capitals.get(small) else [] }
+
+// Returns some texts, which include each packed or added word that has this heading.
+pub fn CaseIndex.possible_spellings(self, packed: Dictionary, heading: Str) -> List<Text> {
+  var found: List<Text> = [unicode.lower(heading)]
+  found.extend(@added.get(heading) else [])
+
+  // A spelling is only carried on while some word begins that way, so few are ever tried.
+  var unfinished: List<(Text, Str)> = [("", heading)]
+  while unfinished.pop() is some((start, rest)) {
+    next = rest.chars.first() else {
+      found.push_unique(start)
+      continue
+    }
+
+    for c in @sources.get(next) else [] {
+      after = rest.strip_prefix(unicode.upper("{c}")) else continue
+      longer = "{start}{c}"
+      if packed.has_beginning(longer) { unfinished.push((longer, after)) }
+    }
+  }
+
+  found
+}
