@@ -756,3 +756,20 @@ test "a name is offered when I mistype its start" with scenarios {
     ]
   })
 }
+
+test "a Greek word in capitals is corrected, wherever the slip puts its sigma" with scenarios {
+  with_tool(() => {
+    expect heading_report("", "ΠΡΣΟ ΠΡΟΣΑ ΠΡΟΣ ΟΔΣΌ\nΜΈΑΣ ΜΈΣ\n") == [
+      "-:1:1: ΠΡΣΟ -> ΠΡΟΣ",
+      "-:1:6: ΠΡΟΣΑ -> ΠΡΟΣ",
+      "-:1:17: ΟΔΣΌ -> ΟΔΌΣ",
+      "-:2:1: ΜΈΑΣ -> ΜΈΣΑ, ΜΑΣ",
+      "-:2:6: ΜΈΣ -> ΜΈΣΑ, ΜΑΣ",
+    ]
+
+    write_file("mine", "σ'ένας\n")
+    write_file("banned", "μέσα\n")
+    expect heading_report("--lines --add mine --remove banned", "ΠΡ\u{ad}ΣΟ\nΣ’ΈΝΣΑ\nΜΈΣ\n")
+      == ["-:1:1: ΠΡ\u{ad}ΣΟ -> ΠΡΟΣ", "-:2:1: Σ’ΈΝΣΑ -> Σ'ΈΝΑΣ", "-:3:1: ΜΈΣ -> ΜΑΣ"]
+  })
+}
