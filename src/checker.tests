@@ -1,5 +1,6 @@
 // Compares the checker with a plain list, with and without --prose.
 import ./dictionary
+import ./invisible
 import ./packing
 import ./samples { is_one_slip, slip_place }
 import ./vocabulary { Changes }
@@ -75,12 +76,16 @@ fn shown(listed: [Text], word: [Key], entry: [Key], is_prose: Bool) -> Text {
 }
 
 // Returns what a word may be one slip from, to get this entry. If it begins with a capital, a name
-// counts with a small first letter too.
-fn targets(word: [Key], entry: [Key], is_prose: Bool) -> List<Text> {
+// counts with a small first letter too. If it's all in capitals, so does the entry as it's shown.
+fn targets(listed: [Text], word: [Key], entry: [Key], is_prose: Bool) -> List<Text> {
   var found: List<Text> = [typed_text(entry)]
   starts_big = word.first_where(key => key != :soft)?.is_capital else false
   if is_prose and starts_big and entry[0].is_capital and not entry[1..].any(key => key.is_capital) {
     found.push(plain_text(entry[..1]) + typed_text(entry[1..]))
+  }
+
+  if starts_big and word.count(key => key.is_capital) > 1 and not word.any(key => key.is_small) {
+    found.push(shown(listed, word, entry, is_prose))
   }
 
   found
@@ -107,7 +112,8 @@ fn compare_with_list(list: [Word], document: [Word], is_prose: Bool) {
     expect (verdict is none) == meant.any(entry => listed.has(entry))
     offered = verdict else continue
     near = list.filter(entry => {
-      targets(word, entry, is_prose).any(target => meant.any(each => is_one_slip(each, target)))
+      targets(listed, word, entry, is_prose)
+        .any(target => meant.any(each => is_one_slip(each, target)))
     })
 
     expect offered.sorted()
@@ -150,6 +156,8 @@ fn is_big(c: Char) -> Bool {
 // one slip away. The likeliest come first, and one may come more than once.
 fn ranked_entries(listed: [Text], word: Str) -> List<Text> {
   (style, readings) = (capitals.style_of(word), prose.readings(word))
+  spellings =
+    [word, invisible.without_marks(word)].flat_map(text => ["{text}", text.replace("’", "'")])
   var found = List<((Int, Bool), Text)>()
   for entry in listed {
     var pairs = readings.map(reading => (reading, entry))
@@ -157,6 +165,11 @@ fn ranked_entries(listed: [Text], word: Str) -> List<Text> {
     if style != :as_listed and is_big(chars[0]) and chars.count(is_big) == 1 {
       small = text_of([unicode.lower_char(chars[0])] + chars[1..])
       pairs.append(readings.map(reading => (reading, small)))
+    }
+
+    heading = unicode.upper(entry)
+    if style == :all_capitals and prose.readings(heading).any(reading => listed.has(reading)) {
+      pairs.append(spellings.map(spelling => (spelling, heading)))
     }
 
     for (typed, meant) in pairs {
@@ -342,6 +355,39 @@ test "nor is one for any word of up to three of those letters" {
   first = each(0..3)
   list = List.filled_by(words.size / step, i => words[first + step * i])
   expect_ranked_as_by_list(list, Changes {}, words)
+}
+
+test "nor is one for any letter that has a case, whether it's listed or typed" {
+  for code in 0..0x20000 {
+    c = Char.of(u32(code)) else continue
+    if not is_big(c) and not unicode.is_lower(c) { continue }
+    big = unicode.upper("{c}")
+    list: List<Text> = ["ab{c}", "a{c}b", "{c}ab", "aB{c}", "ab{unicode.lower("{c}")}", "bad"]
+    lines: List<Text> = [
+      "AB",
+      "ABD",
+      "A{big}",
+      "BA{big}",
+      "A{big}{big}B",
+      "{big}AD",
+      "B{big}D",
+      "AB{big}A",
+    ]
+    expect_ranked_as_by_list(list, Changes {}, lines)
+  }
+}
+
+test "nor is one for a long word, whose capitals may take more bytes or fewer" {
+  (odd, plain) = each(("σ", "σ"), ("ɐ", "ɐ"), ("ı", "i"), ("ΐ", "ι\u{308}\u{301}"))
+  count = each(170, 340, 510, 1100)
+  start = unicode.upper(odd.repeat(count))
+  list: List<Text> = ["{odd.repeat(count)}aς", "{plain.repeat(count)}aς", "{plain.repeat(count)}ab"]
+  changes = Changes { added: Set.of(["{plain.repeat(count)}σa"]) }
+  expect_ranked_as_by_list(
+    list,
+    changes,
+    ["ΣA", "AΣA", "AA", "Σ", "A\u{ad}A"].map(end => start + end),
+  )
 }
 
 test "a listed word passes by itself, wherever it has invisible marks" (gaps: [List<Mark>; 8]) {
