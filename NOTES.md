@@ -1,10 +1,7 @@
 # Notes
 
 ## Open questions
-- **What if `--prose` wouldn't accept a correction in my capitals?** It reports "MCDONALD" for
-  "McDonald", "'Tis" for "'tis" and "STRASSE" for "straße", and the same words have to be reported as
-  before. Offering those would break rule 4, and "MCDONALD" would be its own correction. We kept the
-  rule, so such a correction is spelled as in the list: "MCDONALD" gets "McDonald".
+None.
 
 ## Rules that must always hold
 1. Every word of my list is accepted, and so is every word that I add, unless I remove it.
@@ -32,6 +29,8 @@
 16. A packed dictionary, or a list with a CR or NUL in a word, is never used as a list, and leaves every
     file as it was.
 17. `check` never passes a document because its pipe was used up as a list or a dictionary.
+18. With `--prose` and a large enough `-n`, a word typed all in capitals gets every accepted word that
+    passes in capitals and is then one slip from it.
 
 ## Other rules
 - A list may be in any order. Blank lines and repeats are ignored.
@@ -86,9 +85,11 @@
 - With `--prose`, a word that begins with a capital also gets each name that would be one slip away if
   its first letter were small. A name is a listed word whose only capital is its first character. It's
   ranked by that slip, and among equals by the list's spelling, capital and all.
-- With `--prose`, a word that begins with a capital, has another and has no small letter gets its
-  corrections all in capitals. Any other that begins with a capital gets a capital for their first
-  letter, unless they have one of their own. Its invisible marks don't count.
+- With `--prose`, a word that begins with a capital, has another and has no small letter is all in
+  capitals, and gets its corrections so. Any other that begins with a capital, even "X" or "X2", gets a
+  capital for their first letter, unless they have one of their own. Its invisible marks don't count.
+- A correction by rule 18 is ranked by its slip in capitals, and among equals by the first of its
+  spellings in the list. So with "LaTeX", "later" and "latex" listed, "LATEZ" gets "LATEX" first.
 - Corrections that come out alike are shown once, in the earlier place, and count once towards `-n`. Two
   that differ in a character that's printed as U+FFFD aren't alike.
 - Capitals are Unicode's, whatever the language, so "i" becomes "I", and "ß" becomes "SS" and not "ẞ".

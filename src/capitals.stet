@@ -4,6 +4,9 @@ import unicode
 import ./invisible
 import ./vocabulary { Vocabulary }
 
+// A text in capitals has at most this many times its bytes, as "ΐ" does, and at least that share.
+pub const max_growth = 3
+
 pub type Style = as_listed | first_capital | all_capitals
 
 pub fn style_of(word: Str) -> Style {
@@ -40,6 +43,15 @@ pub fn small_name(entry: Str) -> Text? {
   rest = entry[first.utf8_size()..]
   if not is_capital(first) or rest.chars.any(is_capital) { return none }
   "{unicode.lower_char(first)}{rest}"
+}
+
+// Returns true if --prose reads this character of a heading as itself or as its one small letter,
+// whatever is around it, and capitals bring it back. "Σ" has two small letters, "İ" becomes two
+// characters, and "ℂ" has none, so it keeps a word that it begins from being read in small letters.
+pub fn is_ordinary(c: Char) -> Bool {
+  if c is 'Σ' | '’' or invisible.is_mark(c) { return false }
+  if unicode.lower_char(c) == c { return not is_capital(c) }
+  unicode.upper(unicode.lower("{c}")) == "{c}"
 }
 
 // A letter such as "ǅ", which is for the start of a word, counts too.

@@ -52,3 +52,11 @@ test "a name has one capital, which is its first character" {
   expect small_name(entry) == small
   expect small_name(each("", "paris", "McDonald", "iPhone", "'Tis", "New York")) is none
 }
+
+test "no character's capitals are more than max_growth times as long or as short" {
+  for code in 0..=0x10ffff {
+    c = Char.of(u32(code)) else continue
+    size = unicode.upper("{c}").size
+    expect size <= c.utf8_size() * max_growth and c.utf8_size() <= size * max_growth
+  }
+}

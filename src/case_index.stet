@@ -32,6 +32,9 @@ pub fn CaseIndex.new(alphabet: [Char], added: Set<Text>) -> CaseIndex {
 // Returns the characters of the alphabet that are capitals of this small letter.
 pub fn CaseIndex.capitals_of(self, small: Char) -> [Char] { @capitals.get(small) else [] }
 
+// Returns the characters that the words have when they're written all in capitals.
+pub fn CaseIndex.heading_alphabet(self) -> List<Char> { @sources.keys() }
+
 // Returns some texts, which include each packed or added word that has this heading.
 pub fn CaseIndex.possible_spellings(self, packed: Dictionary, heading: Str) -> List<Text> {
   var found: List<Text> = [unicode.lower(heading)]

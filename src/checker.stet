@@ -41,7 +41,7 @@ spec fn is_correction(accepted: Vocabulary, options: Options, typed: Str, word: 
   any entry: Text {
     accepted.accepts(entry)
       and not accepted.changes.removed.has(entry)
-      and is_near(options, typed, entry)
+      and is_near(accepted, options, typed, entry)
       and word
         == if options.prose { capitals.style_of(typed).write(accepted, entry) } else { entry }
   }
@@ -52,9 +52,9 @@ spec fn passes(accepted: Vocabulary, options: Options, word: Str) -> Bool {
 }
 
 // The word is one slip from what was typed, or with --prose, near something that it may stand for.
-spec fn is_near(options: Options, typed: Str, word: Str) -> Bool {
+spec fn is_near(accepted: Vocabulary, options: Options, typed: Str, word: Str) -> Bool {
   if options.prose {
-    corrections.is_near(prose.readings(typed), capitals.style_of(typed), word)
+    corrections.is_near(accepted, prose.readings(typed), capitals.style_of(typed), word)
   } else {
     differ_by_slip(typed, word)
   }

@@ -19,13 +19,17 @@ type Slip = wrong_case | swapped | wrong_doubling | left_out | extra | wrong_let
 data Correction { word: Text, slip: Slip, changes_start: Bool }
 
 // The entry is one slip from a reading of what was typed. If that begins with a capital, a name may
-// be so with a small first letter instead.
-pub spec fn is_near(readings: [Text], style: Style, entry: Str) -> Bool {
+// be so with a small first letter instead. If it's all in capitals, so may an entry in capitals,
+// provided that it passes that way.
+pub spec fn is_near(accepted: Vocabulary, readings: [Text], style: Style, entry: Str) -> Bool {
   any typed in readings {
     differ_by_slip(typed, entry)
       or (style != :as_listed
         and capitals.small_name(entry) is some(small)
         and differ_by_slip(typed, small))
+      or (style == :all_capitals
+        and accepted.passes_in_prose(unicode.upper(entry))
+        and differ_by_slip(typed, unicode.upper(entry)))
   }
 }
 
@@ -40,7 +44,7 @@ pub fn suggest(
   claim every word in result {
     any entry: Text {
       accepted.accepts(entry)
-        and is_near(readings, style, entry)
+        and is_near(accepted, readings, style, entry)
         and word == style.write(accepted, entry)
     }
   }
@@ -50,10 +54,13 @@ pub fn suggest(
   claim result.size <= limit
 
   if limit == 0 { return [] }
+
+  // These are the word as it was typed, and without its curls and invisible marks.
+  headings = readings.filter(typed => style == :all_capitals and capitals.style_of(typed) == style)
   var found = List<Correction>()
-  for word in candidates(accepted, readings, style) {
+  for word in candidates(accepted, readings, headings, style) {
     invariant every each in found {
-      accepted.accepts(each.word) and is_near(readings, style, each.word)
+      accepted.accepts(each.word) and is_near(accepted, readings, style, each.word)
     }
 
     if not accepted.accepts(word) { continue }
@@ -61,6 +68,10 @@ pub fn suggest(
     if style != :as_listed and capitals.small_name(word) is some(small) {
       found.append(corrections_to(word, small, readings))
     }
+
+    if style != :all_capitals { continue }
+    heading = unicode.upper(word)
+    if accepted.accepts_in_prose(heading) { found.append(corrections_to(word, heading, headings)) }
   }
 
   // People seldom get the first letter wrong.
@@ -120,13 +131,14 @@ fn slip_between(typed: Str, meant: Str) -> Slip? {
 }
 
 // Returns some texts, which include each accepted word that's near what was typed.
-fn candidates(accepted: Vocabulary, readings: [Text], style: Style) -> Set<Text> {
+fn candidates(accepted: Vocabulary, readings: [Text], headings: [Text], style: Style) -> Set<Text> {
   var found = Set<Text>()
   for typed in readings {
     add_neighbors(accepted, typed, edit found)
     if style != :as_listed { add_names(accepted, typed, readings, edit found) }
   }
 
+  for typed in headings { add_headings(accepted, typed, edit found) }
   found
 }
 
@@ -153,6 +165,37 @@ fn add_names(accepted: Vocabulary, typed: Str, readings: [Text], edit found: Set
     found.add("{capital}{rest}")
     found.add("{capital}{first}{rest}")
   }
+}
+
+// Adds the words that pass in capitals, and are then one slip from `typed`. `found` has to have the
+// neighbors of all of its readings already.
+fn add_headings(accepted: Vocabulary, typed: Str, edit found: Set<Text>) {
+  least = (typed.size - max_size_change) / capitals.max_growth
+  if least > accepted.longest_word { return }
+  if typed.size >= long_word {
+    most = (typed.size + max_size_change) * capitals.max_growth
+    accepted.each_candidate_of_size(least, most, word => {
+      if slip_between(typed, unicode.upper(word)) is not none { found.add(word) }
+    })
+
+    return
+  }
+
+  var headings = Set.of(
+    found
+      .map(word => unicode.upper(word))
+      .filter(heading => slip_between(typed, heading) is not none)
+  )
+
+  // Asking whether a heading passes is slow. But where all the characters are ordinary, putting one
+  // in or changing one is a slip in each reading too, so those headings are here already.
+  var alphabet = accepted.cases.heading_alphabet()
+  if typed.chars.all(capitals.is_ordinary) { alphabet.retain(c => not capitals.is_ordinary(c)) }
+  each_edit(typed, alphabet, heading => {
+    if accepted.accepts_in_prose(heading) { headings.add(heading) }
+  })
+
+  for heading in headings { found.extend(accepted.spellings_of(heading)) }
 }
 
 // Calls `visit` with some texts, which include each accepted word that's one slip from `typed`.

@@ -43,6 +43,13 @@ printf '%s\n' "document:1:1: W${long}ign -> W${long}ing" \
   "document:2:1: W${upper}IGN -> W${upper}ING" > expected
 expect_report --prose
 
+# So does one in Greek, with a sigma at every other place.
+printf '%s\n' "$(printf %s "$long" | sed 's/./σα/g')ς" > mine
+greek=$(printf %s "$long" | sed 's/./ΣΑ/g')
+printf '%s\n' "${greek}ΣΑ" > document
+printf '%s\n' "document:1:1: ${greek}ΣΑ -> ${greek}Σ" > expected
+expect_report --prose --add mine
+
 # A slip is undone with a soft hyphen after each letter, or a long row of them on each side of a hyphen.
 soft=$(printf '\302\255')
 typed=$(printf %s "w${long}ign" | sed "s/./$soft&/g; s/^$soft//")
