@@ -36,15 +36,15 @@ pub fn CaseIndex.capitals_of(self, small: Char) -> [Char] { @capitals.get(small)
 pub fn CaseIndex.heading_alphabet(self) -> List<Char> { @sources.keys() }
 
 // Returns some texts, which include each packed or added word that has this heading.
-pub fn CaseIndex.possible_spellings(self, packed: Dictionary, heading: Str) -> List<Text> {
-  var found: List<Text> = [unicode.lower(heading)]
-  found.extend(@added.get(heading) else [])
+pub fn CaseIndex.possible_spellings(self, packed: Dictionary, heading: Str) -> Set<Text> {
+  var found = Set.of(@added.get(heading) else [])
+  found.add(unicode.lower(heading))
 
   // A spelling is only carried on while some word begins that way, so few are ever tried.
   var unfinished: List<(Text, Str)> = [("", heading)]
   while unfinished.pop() is some((start, rest)) {
     next = rest.chars.first() else {
-      found.push_unique(start)
+      found.add(start)
       continue
     }
 

@@ -3,6 +3,7 @@
 
 import unicode
 import ./capitals { Style }
+import ./invisible
 import ./slips { differ_by_slip }
 import ./vocabulary { Vocabulary }
 
@@ -170,9 +171,10 @@ fn add_names(accepted: Vocabulary, typed: Str, readings: [Text], edit found: Set
 // Adds the words that pass in capitals, and are then one slip from `typed`. `found` has to have the
 // neighbors of all of its readings already.
 fn add_headings(accepted: Vocabulary, typed: Str, edit found: Set<Text>) {
-  least = (typed.size - max_size_change) / capitals.max_growth
-  if least > accepted.longest_word { return }
+  // A heading only passes for a word that has at least a byte for each of its visible characters.
+  if invisible.without_marks(typed).char_count() - 1 > accepted.longest_word { return }
   if typed.size >= long_word {
+    least = (typed.size - max_size_change) / capitals.max_growth
     most = (typed.size + max_size_change) * capitals.max_growth
     accepted.each_candidate_of_size(least, most, word => {
       if slip_between(typed, unicode.upper(word)) is not none { found.add(word) }

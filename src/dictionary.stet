@@ -252,7 +252,9 @@ fn has_ending(endings: Endings, ending: [u8]) -> Bool {
 pub fn Dictionary.has_beginning(self, start: [u8]) -> Bool {
   for split in max(start.size - @endings.longest, 1)..start.size {
     set = @stems.find(start[..split]) else continue
-    if @sets[set].any(ending => ending.starts_with(start[split..])) { return true }
+    (endings, rest) = (@sets[set][..], start[split..])
+    at = endings.partition_point(ending => ending.less(rest))
+    if at < endings.size and endings[at].starts_with(rest) { return true }
   }
 
   @stems.has_beginning(start)

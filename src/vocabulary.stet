@@ -68,6 +68,7 @@ pub fn Vocabulary.each_candidate_of_size(self, least: Int, most: Int, visit: fn(
 // Returns the accepted words that come out as this heading when they're written all in capitals.
 pub fn Vocabulary.spellings_of(self, heading: Str) -> List<Text> {
   @cases.possible_spellings(@packed, heading)
+    .into_list()
     .filter(word => { @accepts(word) and unicode.upper(word) == heading })
 }
 

@@ -57,3 +57,15 @@ row=$(printf %s "$long" | sed "s/./$soft/g")
 printf '%s\n' "$typed" "${row}walk$row-${row}wlak$row'$row" > document
 printf '%s\n' "document:1:1: $typed -> w${long}ing" "document:2:900006: wlak -> walk" > expected
 expect_report --prose
+
+# One word may be listed with every mix of capitals, which is 131,072 ways for 17 letters.
+awk 'BEGIN {
+  for (n = 0; n < 131072; n++) {
+    word = ""
+    for (bit = 1; bit < 131072; bit *= 2) word = word (int(n / bit) % 2 ? "A" : "a")
+    print word
+  }
+}' | "$PROGRAM" pack - -o dict
+printf '%s\n' AAAAAAAAAAAAAAAAB > document
+printf '%s\n' "document:1:1: AAAAAAAAAAAAAAAAB -> AAAAAAAAAAAAAAAAA" > expected
+expect_report --prose
