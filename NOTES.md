@@ -1,7 +1,8 @@
 # Notes
 
 ## Open questions
-None.
+- **Is a word with just one capital, such as "Σ" or "X2", "typed all in capitals" in rule 18?** We took it
+  not to be, since its corrections aren't written all in capitals. So "Σ" doesn't get a listed "ας".
 
 ## Rules that must always hold
 1. Every word of my list is accepted, and so is every word that I add, unless I remove it.

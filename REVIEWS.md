@@ -1,5 +1,8 @@
 # Reviews
 
+Bugs 1 to 3 below were fixed on 2027-01-07. So were the gaps about lists with only CRs or in UTF-16, and
+about a pipe that's read twice. The other gaps stay, as the owner decided.
+
 ## 2027-01-06, at ea4a580
 
 ### Bugs, worst first
