@@ -773,3 +773,68 @@ test "a Greek word in capitals is corrected, wherever the slip puts its sigma" w
       == ["-:1:1: ΠΡ\u{ad}ΣΟ -> ΠΡΟΣ", "-:2:1: Σ’ΈΝΣΑ -> Σ'ΈΝΑΣ", "-:3:1: ΜΈΣ -> ΜΑΣ"]
   })
 }
+
+const small_list =
+  "walk\nwalks\nwalked\nwalking\ntalk\ntalks\ntalked\ntalking\nsing\nsings\nsinging\n"
+
+// Runs a test's commands on a machine whose dictionary is the one in README.md.
+fn with_small_dictionary(scene: fn()) {
+  with_tool(() => {
+    expect run_command("pack - -o dict", input: small_list)
+      == CommandResult { stderr: "packed 11 words from 71 bytes into 47\n" }
+    scene()
+  })
+}
+
+test "a stem that lacks one of a set's endings is stored without that set" with scenarios {
+  with_small_dictionary(() => {
+    expect run_command("endings dict")
+      == CommandResult { stdout: "1: - -ed -ing -s (2 stems: talk, walk)\n" }
+    words = "sing singing sings talk talked talking talks walk walked walking walks "
+    expect run_command("words dict") == CommandResult { stdout: words.replace(" ", "\n") }
+  })
+}
+
+test "pack keeps my notes, and check refuses a dictionary that's cut short" with scenarios {
+  with_small_dictionary(() => {
+    write_file("notes", "my own text\n")
+    write_file("cut", "STEM\u{1}\u{1}\u{4}\0\u{2}ed\u{3}ing\u{1}s\u{4}sing\0")
+    expect_no_file_changes(() => {
+      expect run_command("pack list -o notes")
+        == refusal("notes: this isn't a packed dictionary, so it won't be replaced")
+      expect run_command("check cut", input: "wlak\n") == refusal("cut: this dictionary is damaged")
+    })
+  })
+}
+
+test "my own words are ranked as corrections, and may have punctuation" with scenarios {
+  with_small_dictionary(() => {
+    write_file("mine", "Ton\nbon\nnot\non\ntan\nto\ntno\ntoe\ntorn\ntonn\ne-mail\nBose–Einstein\n")
+    text = "ton 42 (Bose–Einstein), walk—e-mail\ne-mail/walk singed\n"
+    expect run_command("check dict --add mine -n 9", input: text) == CommandResult {
+      exit_code: 1,
+      stdout: "-:1:1: ton -> Ton, tno, tonn, torn, to, on, tan, toe, bon\n"
+        + "-:2:1: e\n-:2:3: mail\n-:2:13: singed\n",
+    }
+  })
+}
+
+test "--lines corrects a control character, and reports a number" with scenarios {
+  with_small_dictionary(() => {
+    expect run_command("check dict --lines", input: "  wal\u{1b}k\r\n\n42\n")
+      == CommandResult { exit_code: 1, stdout: "-:1:3: wal\u{fffd}k -> walk\n-:3:1: 42\n" }
+  })
+}
+
+test "one capital isn't a heading, and one with no small form is followed but not forgiven"
+    with scenarios {
+  with_small_dictionary(() => {
+    write_file("odd", "ας\nℂat\n")
+    expect run_command("check dict --prose --add odd", input: "Σ ΣΣ ℂalk ℂALK ℂAT\n")
+      == CommandResult {
+        exit_code: 1,
+        stdout: "-:1:1: Σ\n-:1:3: ΣΣ -> ΑΣ\n-:1:6: ℂalk -> Talk, Walk\n-:1:11: ℂALK -> TALK, WALK\n"
+          + "-:1:16: ℂAT\n",
+      }
+  })
+}
