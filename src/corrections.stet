@@ -1,5 +1,12 @@
-// Suggests corrections by undoing each possible typing slip, and asking whether the result is
-// accepted. The word list is never expanded.
+// Suggests corrections, without ever expanding the word list. There are three searches, and each
+// compares what was typed with the accepted words in a form of its own:
+//
+//   neighbors  as they're listed, so "wlak" gets "walk"
+//   names      with a small first letter, so "Apris" gets "Paris"
+//   headings   all in capitals, so "ΠΡΣΟ" gets "προς"
+//
+// Names are for a word that begins with a capital, and headings for one that's all in capitals.
+// Most of those are neighbors too, so both are given the neighbors, and only look for the rest.
 
 import unicode
 import ./capitals { Style }
@@ -11,8 +18,7 @@ import ./vocabulary { Vocabulary }
 // A slip adds or takes away at most one character, of up to four bytes.
 const max_size_change = 4
 
-// The time to try every slip grows with the square of a word's size. From this many bytes on, one
-// walk through the stems finds the few words of about that size, and they're compared with it.
+// From this many bytes on, a word is too long to try every slip.
 const long_word = 1024
 
 data Correction { word: Text, slip: Slip, changes_start: Bool }
@@ -29,6 +35,17 @@ pub spec fn is_near(accepted: Vocabulary, readings: [Text], style: Style, entry:
       or (style == :all_capitals
         and accepted.passes_in_prose(unicode.upper(entry))
         and differ_by_slip(typed, unicode.upper(entry)))
+  }
+}
+
+spec fn are_near(
+  accepted: Vocabulary,
+  readings: [Text],
+  style: Style,
+  found: [Correction],
+) -> Bool {
+  every each in found {
+    accepted.accepts(each.word) and is_near(accepted, readings, style, each.word)
   }
 }
 
@@ -54,23 +71,14 @@ pub fn suggest(
 
   if limit == 0 { return [] }
 
-  // These are the word as it was typed, and without its curls and invisible marks.
-  headings = readings.filter(typed => style == :all_capitals and capitals.style_of(typed) == style)
-  var found = List<Correction>()
-  for word in candidates(accepted, readings, headings, style) {
-    invariant every each in found {
-      accepted.accepts(each.word) and is_near(accepted, readings, style, each.word)
-    }
+  neighbors = Set.of(readings.flat_map(typed => neighbors_of(accepted, typed))).into_list()
+  var found = neighbor_corrections(accepted, readings, neighbors)
+  if style != :as_listed {
+    found.append(name_corrections(accepted, readings, neighbors))
+  }
 
-    if not accepted.accepts(word) { continue }
-    found.append(corrections_to(word, word, readings))
-    if style != :as_listed and capitals.small_name(word) is some(small) {
-      found.append(corrections_to(word, small, readings))
-    }
-
-    if style != :all_capitals { continue }
-    heading = unicode.upper(word)
-    if accepted.accepts_in_prose(heading) { found.append(corrections_to(word, heading, headings)) }
+  if style == :all_capitals {
+    found.append(heading_corrections(accepted, readings, neighbors))
   }
 
   // People seldom get the first letter wrong.
@@ -99,85 +107,139 @@ fn corrections_to(word: Str, form: Str, readings: [Text]) -> List<Correction> {
   found
 }
 
-// Returns some texts, which include each accepted word that's near what was typed.
-fn candidates(accepted: Vocabulary, readings: [Text], headings: [Text], style: Style) -> Set<Text> {
-  var found = Set<Text>()
-  for typed in readings {
-    add_neighbors(accepted, typed, edit found)
-    if style != :as_listed { add_names(accepted, typed, readings, edit found) }
-  }
+// Returns the accepted words that are one slip from `typed` when they're written in this form, by
+// calling `try_slips`. But the time for that grows with the square of the size. So a long word is
+// instead compared with the few of about its size, which one walk through the stems finds.
+inline fn search(
+  accepted: Vocabulary,
+  typed: Str,
+  form: Style,
+  try_slips: fn() -> List<Text>,
+) -> List<Text> {
+  if typed.size < long_word { return try_slips() }
 
-  for typed in headings { add_headings(accepted, typed, edit found) }
+  growth = if form == :as_listed { 1 } else { capitals.max_growth }
+  (least, most) = ((typed.size - max_size_change) / growth, (typed.size + max_size_change) * growth)
+  var found = List<Text>()
+  accepted.each_candidate_of_size(least, most, word => {
+    if slip_between(typed, form.apply(word)) is not none and accepted.accepts(word) {
+      found.push(word)
+    }
+  })
+
   found
 }
 
-// Adds each accepted word that's one slip from `typed`.
-fn add_neighbors(accepted: Vocabulary, typed: Str, edit found: Set<Text>) {
-  each_candidate(accepted, typed, word => {
-    if accepted.accepts(word) and slip_between(typed, word) is not none { found.add(word) }
+// The search for neighbors.
+
+fn neighbor_corrections(
+  accepted: Vocabulary,
+  readings: [Text],
+  neighbors: [Text],
+) -> List<Correction> {
+  claim are_near(accepted, readings, :as_listed, result)
+
+  var found = List<Correction>()
+  for word in neighbors {
+    invariant are_near(accepted, readings, :as_listed, found)
+
+    if accepted.accepts(word) { found.append(corrections_to(word, word, readings)) }
+  }
+
+  found
+}
+
+// Returns the accepted words that are one slip from `typed`.
+fn neighbors_of(accepted: Vocabulary, typed: Str) -> List<Text> {
+  if typed.size - max_size_change > accepted.longest_word { return [] }
+  search(accepted, typed, :as_listed, () => {
+    var found = List<Text>()
+    each_edit(typed, accepted.alphabet, word => if accepted.accepts(word) { found.push(word) })
+    found
   })
 }
 
-// Adds the names that are one slip from `typed` with a small first letter, unless they're a
-// reading's neighbors as they are. That leaves those whose first letter was typed second, and those
-// whose capital isn't the one that was typed, as "İ" isn't "I".
-fn add_names(accepted: Vocabulary, typed: Str, readings: [Text], edit found: Set<Text>) {
-  var rest = typed
-  first = rest.next_char() else return
+// The search for names.
+
+fn name_corrections(accepted: Vocabulary, readings: [Text], neighbors: [Text]) -> List<Correction> {
+  claim are_near(accepted, readings, :first_capital, result)
+
+  var found = List<Correction>()
+  for word in neighbors + readings.flat_map(typed => other_names(accepted, typed, readings)) {
+    invariant are_near(accepted, readings, :first_capital, found)
+
+    if accepted.accepts(word) and capitals.small_name(word) is some(small) {
+      found.append(corrections_to(word, small, readings))
+    }
+  }
+
+  found
+}
+
+// Returns some texts, which include the names that are one slip from `typed` with a small first
+// letter, and aren't a reading's neighbors. Those are the names whose first letter was typed
+// second, and those whose capital isn't the one that was typed, as "İ" isn't "I".
+fn other_names(accepted: Vocabulary, typed: Str, readings: [Text]) -> List<Text> {
+  var found = List<Text>(), rest = typed
+  first = rest.next_char() else return found
   for capital in accepted.cases.capitals_of(first) {
     name = "{capital}{rest}"
-    if not readings.has(name) { add_neighbors(accepted, name, edit found) }
+    if not readings.has(name) { found.append(neighbors_of(accepted, name)) }
   }
 
-  second = rest.next_char() else return
+  second = rest.next_char() else return found
   for capital in accepted.cases.capitals_of(second) {
-    found.add("{capital}{rest}")
-    found.add("{capital}{first}{rest}")
+    found.push("{capital}{rest}")
+    found.push("{capital}{first}{rest}")
   }
+
+  found
 }
 
-// Adds the words that pass in capitals, and are then one slip from `typed`. `found` has to have the
-// neighbors of all of its readings already.
-fn add_headings(accepted: Vocabulary, typed: Str, edit found: Set<Text>) {
+// The search for headings. A word's heading is that word written all in capitals.
+
+fn heading_corrections(
+  accepted: Vocabulary,
+  readings: [Text],
+  neighbors: [Text],
+) -> List<Correction> {
+  claim are_near(accepted, readings, :all_capitals, result)
+
+  // These are the word as it was typed, and without its curls and invisible marks.
+  in_capitals = readings.filter(typed => capitals.style_of(typed) == :all_capitals)
+  var found = List<Correction>()
+  for word in Set.of(in_capitals.flat_map(typed => words_by_heading(accepted, typed, neighbors))) {
+    invariant are_near(accepted, readings, :all_capitals, found)
+
+    heading = unicode.upper(word)
+    if accepted.accepts(word) and accepted.accepts_in_prose(heading) {
+      found.append(corrections_to(word, heading, in_capitals))
+    }
+  }
+
+  found
+}
+
+// Returns some words, which include each accepted one whose heading passes and is one slip from
+// `typed`. `neighbors` has those of all its readings.
+fn words_by_heading(accepted: Vocabulary, typed: Str, neighbors: [Text]) -> List<Text> {
   // A heading only passes for a word that has at least a byte for each of its visible characters.
-  if invisible.without_marks(typed).char_count() - 1 > accepted.longest_word { return }
-  if typed.size >= long_word {
-    least = (typed.size - max_size_change) / capitals.max_growth
-    most = (typed.size + max_size_change) * capitals.max_growth
-    accepted.each_candidate_of_size(least, most, word => {
-      if slip_between(typed, unicode.upper(word)) is not none { found.add(word) }
+  if invisible.without_marks(typed).char_count() - 1 > accepted.longest_word { return [] }
+  search(accepted, typed, :all_capitals, () => {
+    var headings = Set.of(
+      neighbors
+        .map(word => unicode.upper(word))
+        .filter(heading => slip_between(typed, heading) is not none)
+    )
+
+    // Asking whether a heading passes is slow. But where all the characters are ordinary, putting
+    // one in or changing one is a slip in each reading too, so the neighbors have those headings.
+    var alphabet = accepted.cases.heading_alphabet()
+    if typed.chars.all(capitals.is_ordinary) { alphabet.retain(c => not capitals.is_ordinary(c)) }
+    each_edit(typed, alphabet, heading => {
+      if accepted.accepts_in_prose(heading) { headings.add(heading) }
     })
 
-    return
-  }
-
-  var headings = Set.of(
-    found
-      .map(word => unicode.upper(word))
-      .filter(heading => slip_between(typed, heading) is not none)
-  )
-
-  // Asking whether a heading passes is slow. But where all the characters are ordinary, putting one
-  // in or changing one is a slip in each reading too, so those headings are here already.
-  var alphabet = accepted.cases.heading_alphabet()
-  if typed.chars.all(capitals.is_ordinary) { alphabet.retain(c => not capitals.is_ordinary(c)) }
-  each_edit(typed, alphabet, heading => {
-    if accepted.accepts_in_prose(heading) { headings.add(heading) }
+    headings.into_list().flat_map(heading => accepted.spellings_of(heading))
   })
-
-  for heading in headings { found.extend(accepted.spellings_of(heading)) }
-}
-
-// Calls `visit` with some texts, which include each accepted word that's one slip from `typed`.
-inline fn each_candidate(accepted: Vocabulary, typed: Str, visit: fn(Str)) {
-  if typed.size - max_size_change > accepted.longest_word { return }
-  if typed.size < long_word {
-    each_edit(typed, accepted.alphabet, visit)
-  } else {
-    accepted.each_candidate_of_size(
-      typed.size - max_size_change,
-      typed.size + max_size_change,
-      visit,
-    )
-  }
 }
