@@ -71,15 +71,22 @@ fn open_list(list: cli.FileOrDash, out: cli.File) -> io.Reader {
   file.into_reader()
 }
 
-// A pipe hides which file a list came from, so any file that isn't a dictionary could be the list.
-fn is_replaceable(path: Path) -> Bool {
-  target = io.stat(path) else return true
-  if target.kind != :file or target.size == 0 { return true }
-  start = io.open(path).read_exact(0, header.size) else return false
-  header.begins(start)
+// What a save would overwrite. There's nothing to lose in an empty file or a device.
+type Contents = nothing | dictionary | other
+
+fn contents_at(path: Path) -> Contents {
+  target = io.stat(path) else return :nothing
+  if target.kind != :file or target.size == 0 { return :nothing }
+  start = io.open(path).read_exact(0, header.size) else return :other
+  if header.begins(start) { :dictionary } else { :other }
 }
 
+// A pipe hides which file a list came from, so any file that isn't a dictionary could be the list.
+fn is_replaceable(path: Path) -> Bool { contents_at(path) != :other }
+
 fn replaceable_path(out: cli.File) -> Path {
+  claim if succeeds { is_replaceable(result) returned true }
+
   path = out.path()
   if not is_replaceable(path) {
     problem = "this isn't a packed dictionary, so it won't be replaced"
@@ -104,19 +111,26 @@ fn pack(list: cli.FileOrDash, out: cli.File) -> u8 {
   // The dictionary may be going to /dev/stdout, where anything printed would damage it.
   claim never uses Stdout
 
-  text = open_list(list, out).read_all()
-  words = word_list.parse(text) catch e { fail BadFile { name: list.text(), problem: "{e}" } }
-  if words.is_empty() {
-    fail BadFile { name: list.text(), problem: "the list has no words" }
-  }
+  with_list(open_list(list, out), list.text(), (words, list_size) => {
+    if words.is_empty() {
+      fail BadFile { name: list.text(), problem: "the list has no words" }
+    }
 
-  file = packing.pack(words)
-  io.save(replaceable_path(out), file)
-  io.print_error(
-    "packed {words.size.with_noun("word", "words")} from {text.size} bytes into {file.size}"
-  )
+    file = packing.pack(words)
+    io.save(replaceable_path(out), file)
+    io.print_error(
+      "packed {words.size.with_noun("word", "words")} from {list_size} bytes into {file.size}"
+    )
+  })
 
   success
+}
+
+// Reads a list, and unless it's refused, calls `use` with its words and its size in bytes.
+inline fn with_list<E>(take input: io.Reader, name: Str, use: fn([Str], Size) fails E) {
+  text = input.read_all()
+  words = word_list.parse(text) catch e { fail BadFile { name, problem: "{e}" } }
+  use(words, text.size)
 }
 
 // Returns the words of all these lists.
@@ -125,9 +139,9 @@ fn read_lists(lists: [cli.File]) -> Set<Text> {
 
   var words = Set<Text>()
   for list in lists {
-    text = io.reader(list.path()).read_all()
-    listed = word_list.parse(text) catch e { fail BadFile { name: list.text(), problem: "{e}" } }
-    for word in listed { words.add(word) }
+    with_list(io.reader(list.path()), list.text(), (listed, _) => {
+      for word in listed { words.add(word) }
+    })
   }
 
   words
@@ -157,11 +171,17 @@ fn refuse_shared_pipes(source: cli.File, lists: Lists, documents: [Path]) {
   }
 }
 
-// Returns a path for each document that's to be read, even for standard input.
-fn document_paths(files: [cli.FileOrDash]) -> List<Path> {
-  stdin: Path = "/dev/stdin"
-  if files.is_empty() { [stdin] } else { files.map(file => file.path() else stdin) }
+// A text to check, which is standard input if it has no path.
+data Document { name: Text, path: Path? }
+
+// Naming no file is the same as naming "-".
+fn documents_of(files: [cli.FileOrDash]) -> List<Document> {
+  if files.is_empty() { return [Document { name: "-", path: none }] }
+  files.map(file => Document { name: file.text(), path: file.path() })
 }
+
+// Returns a path by which to look the document up, even if it's standard input.
+fn Document.location(self) -> Path { @path else "/dev/stdin" }
 
 fn with_dictionary<E>(file: cli.File, use: fn(Dictionary) -> u8 fails E) -> u8 {
   bytes = io.read(file.path())
@@ -174,9 +194,7 @@ fn with_dictionary<E>(file: cli.File, use: fn(Dictionary) -> u8 fails E) -> u8 {
 
 // Returns what the file holds now, if it's a dictionary.
 fn snapshot_dictionary(path: Path) -> Snapshot? {
-  target = try io.stat(path)
-  if target.kind != :file or target.size == 0 or not is_replaceable(path) { return none }
-  file_changes.snapshot(path)
+  if contents_at(path) == :dictionary { file_changes.snapshot(path) } else { none }
 }
 
 // The file accepts the words of the dictionary that was read, with just these changes, and has
@@ -239,38 +257,31 @@ fn update(source: cli.File, out: cli.File, lists: Lists) -> u8 {
   }
 }
 
-// Calls `visit` with each line and its number. Reads standard input if the file is none.
-fn each_line<E>(file: Path?, name: Str, visit: fn(Str, Int) fails E) {
+// Calls `visit` with each line and its number.
+fn Document.each_line<E>(self, visit: fn(Str, Int) fails E) {
   var line_number = 0
-  io.reader_or_stdin(file).each_line(bytes => {
+  io.reader_or_stdin(@path).each_line(bytes => {
     line_number += 1
-    line = bytes.utf8() else fail BadFile { name, problem: "line {line_number} isn't UTF-8" }
+    line = bytes.utf8() else fail BadFile { name: @name, problem: "line {line_number} isn't UTF-8" }
     visit(line, line_number)
   })
 }
 
 // Returns the worst exit code. A file that can't be read doesn't keep the others from being
 // checked.
-fn each_document(
-  files: [cli.FileOrDash],
-  visit: fn(Path?, Str) -> u8 fails BadFile | io.Error,
-) -> u8 {
-  if files.is_empty() { return reporting(() => visit(none, "-")) }
+fn each_document(documents: [Document], visit: fn(Document) -> u8 fails BadFile | io.Error) -> u8 {
   var exit_code = success
-  for file in files {
-    exit_code = max(exit_code, reporting(() => visit(file.path(), file.text())))
-  }
-
+  for document in documents { exit_code = max(exit_code, reporting(() => visit(document))) }
   exit_code
 }
 
-fn check_file(edit speller: Checker, file: Path?, name: Str) -> u8 {
+fn print_reports(edit speller: Checker, document: Document) -> u8 {
   var exit_code = success
-  io.with_stdout(add => each_line(file, name, (line, line_number) => {
+  io.with_stdout(add => document.each_line((line, line_number) => {
     speller.check_line(line, (word, column, offered) => {
       exit_code = found_unknown
       advice = if offered.is_empty() { "" } else { " -> {offered.join(", ")}" }
-      add(printf.replace_control_chars("{name}:{line_number}:{column}: {word}{advice}"))
+      add(printf.replace_control_chars("{document.name}:{line_number}:{column}: {word}{advice}"))
       add("\n")
     })
   }))
@@ -278,10 +289,10 @@ fn check_file(edit speller: Checker, file: Path?, name: Str) -> u8 {
   exit_code
 }
 
-fn print_unknown(accepted: Vocabulary, options: checker.Options, files: [cli.FileOrDash]) -> u8 {
+fn print_unknown(accepted: Vocabulary, options: checker.Options, documents: [Document]) -> u8 {
   var counts = Map<Text, Int>()
-  exit_code = each_document(files, (file, name) => {
-    each_line(file, name, (line, _) => {
+  exit_code = each_document(documents, document => {
+    document.each_line((line, _) => {
       checker.each_unknown(accepted, options, line, (word, _) => counts.increment(word))
     })
 
@@ -299,12 +310,17 @@ fn print_unknown(accepted: Vocabulary, options: checker.Options, files: [cli.Fil
   exit_code
 }
 
-fn check(accepted: Vocabulary, options: checker.Options, files: [cli.FileOrDash]) -> u8 {
+fn check(source: cli.File, files: [cli.FileOrDash], options: checker.Options, lists: Lists) -> u8 {
   claim never uses files except [files.read]
 
-  if options.unknown { return print_unknown(accepted, options, files) }
-  var speller = Checker(accepted, options)
-  each_document(files, (file, name) => check_file(edit speller, file, name))
+  documents = documents_of(files)
+  refuse_shared_pipes(source, lists, documents.map(document => document.location()))
+  with_dictionary(source, packed => {
+    accepted = Vocabulary(packed, read_changes(lists))
+    if options.unknown { return print_unknown(accepted, options, documents) }
+    var speller = Checker(accepted, options)
+    each_document(documents, document => print_reports(edit speller, document))
+  })
 }
 
 fn print_words(packed: Dictionary) -> u8 {
@@ -328,12 +344,7 @@ fn run(command: Command) -> u8 {
   match command {
     :pack(list, options) => pack(list, options.out)
     :update(file, options, lists) => update(file, options.out, lists)
-    :check(file, documents, options, lists) => {
-      refuse_shared_pipes(file, lists, document_paths(documents))
-      with_dictionary(file, packed => {
-        check(Vocabulary(packed, read_changes(lists)), options, documents)
-      })
-    }
+    :check(file, documents, options, lists) => check(file, documents, options, lists)
     :words(file) => with_dictionary(file, print_words)
     :endings(file) => with_dictionary(file, print_endings)
   }
