@@ -1,6 +1,8 @@
 // These tests run the real main on a simulated machine.
 import server/scenarios { CommandResult, check_all_or_nothing, check_concurrent, run_command }
 import server/scenarios { main_host, read_file, read_file_bytes, write_file }
+import ./packing
+import ./word_list
 
 const verbs = """
   jump
