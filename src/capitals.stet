@@ -2,6 +2,7 @@
 
 import unicode
 import ./invisible
+import ./letter_case { is_capital }
 import ./vocabulary { Vocabulary }
 
 // A text in capitals has at most this many times its bytes, as "ΐ" does, and at least that share.
@@ -43,20 +44,6 @@ pub fn small_name(entry: Str) -> Text? {
   rest = entry[first.utf8_size()..]
   if not is_capital(first) or rest.chars.any(is_capital) { return none }
   "{unicode.lower_char(first)}{rest}"
-}
-
-// Returns true if --prose reads this character of a heading as itself or as its one small letter,
-// whatever is around it, and capitals bring it back. "Σ" has two small letters, "İ" becomes two
-// characters, and "ℂ" has none, so it keeps a word that it begins from being read in small letters.
-pub fn is_ordinary(c: Char) -> Bool {
-  if c is 'Σ' | '’' or invisible.is_mark(c) { return false }
-  if unicode.lower_char(c) == c { return not is_capital(c) }
-  unicode.upper(unicode.lower("{c}")) == "{c}"
-}
-
-// A letter such as "ǅ", which is for the start of a word, counts too.
-fn is_capital(c: Char) -> Bool {
-  unicode.is_upper(c) or unicode.category(c) == :titlecase_letter
 }
 
 fn with_first_capital(entry: Str) -> Text {

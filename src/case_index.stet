@@ -3,9 +3,10 @@
 
 import unicode
 import ./dictionary { Dictionary }
+import ./letter_case { has_small_form }
 
 pub type CaseIndex {
-  // The alphabet's capitals, by their small letters.
+  // The alphabet's letters that have a small form, by that form.
   capitals: Map<Char, List<Char>>,
   // All of the alphabet, by each character that it has in a heading.
   sources: Map<Char, List<Char>>,
@@ -16,8 +17,10 @@ pub type CaseIndex {
 pub fn CaseIndex.new(alphabet: [Char], added: Set<Text>) -> CaseIndex {
   var index = CaseIndex { capitals: Map(), sources: Map(), added: Map() }
   for c in alphabet {
-    small = unicode.lower_char(c)
-    if small != c { index.capitals.get_or_insert(small, []).push(c) }
+    if has_small_form(c) {
+      index.capitals.get_or_insert(unicode.lower_char(c), []).push(c)
+    }
+
     for part in unicode.upper("{c}").chars { index.sources.get_or_insert(part, []).push_unique(c) }
   }
 

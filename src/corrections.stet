@@ -12,6 +12,7 @@ import unicode
 import ./capitals { Style }
 import ./edits { Slip, each_edit, slip_between }
 import ./invisible
+import ./prose { slips_carry_to_readings }
 import ./slips { differ_by_slip }
 import ./vocabulary { Vocabulary }
 
@@ -232,10 +233,13 @@ fn words_by_heading(accepted: Vocabulary, typed: Str, neighbors: [Text]) -> List
         .filter(heading => slip_between(typed, heading) is not none)
     )
 
-    // Asking whether a heading passes is slow. But where all the characters are ordinary, putting
-    // one in or changing one is a slip in each reading too, so the neighbors have those headings.
+    // Asking whether a heading passes is slow. So a character isn't tried if the slip would carry
+    // to the readings, since the neighbors have those headings.
     var alphabet = accepted.cases.heading_alphabet()
-    if typed.chars.all(capitals.is_ordinary) { alphabet.retain(c => not capitals.is_ordinary(c)) }
+    if typed.chars.all(slips_carry_to_readings) {
+      alphabet.retain(c => not slips_carry_to_readings(c))
+    }
+
     each_edit(typed, alphabet, heading => {
       if accepted.accepts_in_prose(heading) { headings.add(heading) }
     })
