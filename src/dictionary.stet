@@ -1,6 +1,6 @@
 // The dictionary file, and the words that it accepts.
 //
-//   5 bytes  "STEM", and the format's version, which is 1
+//   5 bytes  the header, as header.stet describes
 //   varint   the number of sets of endings, which are numbered from 1
 //   sets     each is a varint count and that many endings in rising order, and each ending is a
 //            varint size and that many bytes of UTF-8
@@ -11,13 +11,12 @@ import crc
 import cursor
 import leb128
 import ./ending_index { EndingIndex }
-import ./header { magic }
+import ./header { magic, version }
 import ./layout { Endings, Layout }
 import ./sizes
 import ./stem_table
 import ./utf8
 
-const version = 1
 const checksum_size = 4
 
 pub table Unreadable | message: LogLine {
@@ -133,7 +132,7 @@ fn add_chars(bytes: [u8], edit alphabet: Set<Char>) {
   for c in text.chars { alphabet.add(c) }
 }
 
-// Returns what's between the version and the checksum.
+// Returns what's between the header and the checksum. `header.begins` says why it isn't used here.
 fn checked_body(file: [u8]) -> [u8] fails Unreadable {
   if not file.starts_with(magic) { fail :not_a_dictionary }
   end = file.size - checksum_size

@@ -44,6 +44,12 @@ test "other files are refused" {
   expect open(newer) fails :unknown_version
 }
 
+test "a file that has the magic but no header is damaged, or of another version" {
+  expect not header.begins("STEM") and not header.begins("STEMS and leaves")
+  expect open("STEM") fails :damaged
+  expect open("STEMS and leaves") fails :unknown_version
+}
+
 test "any flipped bit is refused, and so is a file that's cut short" {
   file = sample()
   for at in 5..file.size {
