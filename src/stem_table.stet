@@ -203,10 +203,17 @@ pub fn open<E>(bytes: [u8], set_count: Size, visit: fn([u8], Size) fails E) -> T
   }
 }
 
+// Moves a walk through the table on to its next row. There has to be one.
+inline fn Table.step(self, edit row: Row) {
+  claim leads_to(@bytes, old row, row)
+
+  _ = row.advance(@bytes) catch _ { panic("the table was checked when it was opened") }
+}
+
 pub fn Table.each_entry<E>(self, visit: fn(Entry) fails E) fails E {
   var row = Row {}
   while row.next < @bytes.size {
-    _ = row.advance(@bytes) catch _ { panic("the table was checked when it was opened") }
+    @step(edit row)
     visit(Entry { stem: row.stem, set: row.set })
   }
 }
@@ -221,7 +228,7 @@ pub fn Table.unpack(self) -> List<Row> {
     invariant row == reached(@rows, rows.size)
 
     prove rows.size < @rows.size and leads_to(@bytes, row, @rows[rows.size])
-    _ = row.advance(@bytes) catch _ { panic("the table was checked when it was opened") }
+    @step(edit row)
     prove row == @rows[rows.size]
     rows.push(row)
   }
@@ -241,7 +248,7 @@ pub fn Table.total(self, weights: [Size]) -> Int {
     invariant total == @rows[..count].sum(done => weights.get(done.set) else 0)
 
     prove count < @rows.size and leads_to(@bytes, row, @rows[count])
-    _ = row.advance(@bytes) catch _ { panic("the table was checked when it was opened") }
+    @step(edit row)
     prove row == @rows[count]
     spec count += 1
     total += weights[row.set]
@@ -269,9 +276,7 @@ pub inline fn Table.find(self, stem: [u8]) -> Size? {
 // Returns true if some stem begins with these bytes.
 pub fn Table.has_beginning(self, start: [u8]) -> Bool {
   var row = if @bookmark_for(start) is some(bookmark) { copy bookmark } else { Row {} }
-  while row.stem.less(start) and row.next < @bytes.size {
-    _ = row.advance(@bytes) catch _ { panic("the table was checked when it was opened") }
-  }
+  while row.stem.less(start) and row.next < @bytes.size { @step(edit row) }
 
   row.stem.starts_with(start)
 }
