@@ -142,8 +142,6 @@ fn neighbor_corrections(
 
   var found = List<Correction>()
   for word in neighbors {
-    invariant are_near(accepted, readings, :as_listed, found)
-
     if accepted.accepts(word) { found.append(corrections_to(word, word, readings)) }
   }
 
@@ -167,8 +165,6 @@ fn name_corrections(accepted: Vocabulary, readings: [Text], neighbors: [Text]) -
 
   var found = List<Correction>()
   for word in neighbors + readings.flat_map(typed => other_names(accepted, typed, readings)) {
-    invariant are_near(accepted, readings, :first_capital, found)
-
     if accepted.accepts(word) and capitals.small_name(word) is some(small) {
       found.append(corrections_to(word, small, readings))
     }

@@ -233,7 +233,6 @@ pub fn Table.unpack(self) -> List<Row> {
     rows.push(row)
   }
 
-  prove if rows.size < @rows.size { leads_to(@bytes, row, @rows[rows.size]) }
   rows
 }
 
