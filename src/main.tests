@@ -1,6 +1,6 @@
 // These tests run the real main on a simulated machine.
 import server/scenarios { CommandResult, check_all_or_nothing, check_concurrent, run_command }
-import server/scenarios { main_host, read_file, read_file_bytes, write_file }
+import server/scenarios { main_host, read_file_bytes, write_file }
 import ./packing
 import ./word_list
 
@@ -20,14 +20,35 @@ const verbs = """
 
   """
 
-const list = "go\ngoes\n" + verbs + "went\n"
+const usual_list = "go\ngoes\n" + verbs + "went\n"
 
-// Runs a test's commands on a machine that has the list, and the dictionary that it packs into.
-fn with_tool(scene: fn()) {
+// The list in README.md's first example.
+const small_list =
+  "walk\nwalks\nwalked\nwalking\ntalk\ntalks\ntalked\ntalking\nsing\nsings\nsinging\n"
+
+// Runs a test's commands on a machine that has this text in "list", the dictionary that it packs
+// into in "dict", and one word in "other".
+fn with_packed(list: Str, scene: fn()) {
   scenarios.run(main, autostart: false, files: [("list", list), ("other", "a\n")], () => {
     expect run_command("pack list -o dict").exit_code == 0
     scene()
   })
+}
+
+fn with_tool(scene: fn()) { with_packed(usual_list, scene) }
+
+// Checks a document that has unknown words, and returns the lines of the report.
+fn report(options: Str, document: Str) -> List<Text> {
+  checked = run_command("check dict {options}", input: document)
+  lines = checked.stdout.lines().map(line => "{line}")
+  expect checked == CommandResult { exit_code: 1, stdout: lines.join("\n") + "\n" }
+  lines
+}
+
+fn expect_no_file_changes(scene: fn()) {
+  before = main_host().edit_disk(disk => copy disk.files)
+  scene()
+  expect main_host().edit_disk(disk => copy disk.files) == before
 }
 
 fn refusal(message: Str) -> CommandResult {
@@ -42,7 +63,7 @@ fn packed_by_earlier_version(text: Str) -> List<u8> {
 
 test "a packed list gives back its words" with scenarios {
   with_tool(() => {
-    expect run_command("words dict").stdout.lines().sorted() == list.lines().sorted()
+    expect run_command("words dict").stdout.lines().sorted() == usual_list.lines().sorted()
     expect run_command("pack - -o small", input: "b\na\nb\n")
       == CommandResult { stderr: "packed 2 words from 6 bytes into 16\n" }
     expect run_command("words small") == CommandResult { stdout: "a\nb\n" }
@@ -89,10 +110,10 @@ test "a list is packed only if it has a word, and otherwise no file changes" (li
   (source, out) = (each("-", "blank"), each("dict", "fresh"))
   with_tool(() => {
     write_file("blank", blank)
-    before = main_host().edit_disk(disk => copy disk.files)
-    expect run_command("pack {source} -o {out}", input: blank)
-      == refusal("{source}: the list has no words")
-    expect main_host().edit_disk(disk => copy disk.files) == before
+    expect_no_file_changes(() => {
+      expect run_command("pack {source} -o {out}", input: blank)
+        == refusal("{source}: the list has no words")
+    })
 
     expect run_command("pack - -o {out}", input: "{blank}a{blank}").exit_code == 0
     expect run_command("words {out}") == CommandResult { stdout: "a\n" }
@@ -153,20 +174,15 @@ test "capitals are only allowed with --prose, and only then do corrections follo
   })
 }
 
-const cased_words = "receive Paris iPhone NASA walk talk balk Falk ox polish Polish polio été мир"
-  + " doesn't McDonald straße 'tis 2nd"
-
-// Runs `check` with a dictionary whose words have capitals in various places.
-fn cased_report(options: Str, document: Str) -> List<Text> {
-  expect run_command("pack - -o cased", input: cased_words.replace(" ", "\n")).exit_code == 0
-  checked = run_command("check cased {options}", input: document)
-  expect checked.exit_code == 1 and checked.stderr == ""
-  checked.stdout.lines().map(line => "{line}")
-}
+// These words have capitals in various places.
+const cased_list = (
+  "receive Paris iPhone NASA walk talk balk Falk ox polish Polish polio été мир"
+    + " doesn't McDonald straße 'tis 2nd"
+).replace(" ", "\n")
 
 test "with --prose, corrections are written in my capitals" with scenarios {
-  with_tool(() => {
-    expect cased_report("--prose", "Recieve RECIEVE recieve Receive\nPARSI Parsi paris\n") == [
+  with_packed(cased_list, () => {
+    expect report("--prose", "Recieve RECIEVE recieve Receive\nPARSI Parsi paris\n") == [
       "-:1:1: Recieve -> Receive",
       "-:1:9: RECIEVE -> RECEIVE",
       "-:1:17: recieve -> receive",
@@ -175,7 +191,7 @@ test "with --prose, corrections are written in my capitals" with scenarios {
       "-:2:13: paris -> Paris",
     ]
 
-    expect cased_report("--prose -n 1", "WAlk waLk X X2 Iphone NASa NASSA\n") == [
+    expect report("--prose -n 1", "WAlk waLk X X2 Iphone NASa NASSA\n") == [
       "-:1:1: WAlk -> Walk",
       "-:1:6: waLk -> walk",
       "-:1:11: X -> Ox",
@@ -185,7 +201,7 @@ test "with --prose, corrections are written in my capitals" with scenarios {
       "-:1:28: NASSA -> NASA",
     ]
 
-    expect cased_report("", "Receive Recieve Walk Polis\n") == [
+    expect report("", "Receive Recieve Walk Polis\n") == [
       "-:1:1: Receive -> receive",
       "-:1:9: Recieve",
       "-:1:17: Walk -> walk, Falk, balk, talk",
@@ -194,9 +210,10 @@ test "with --prose, corrections are written in my capitals" with scenarios {
   })
 }
 
-test "so they are in other alphabets, and despite curls and invisible marks" with scenarios {
-  with_tool(() => {
-    expect cased_report("--prose", "Étè ÉTÈ МРИ Мри\nDOSN’T RE\u{ad}CIEVE X\u{2060}O\n") == [
+test "corrections get my capitals in other alphabets too, and despite curls and invisible marks"
+    with scenarios {
+  with_packed(cased_list, () => {
+    expect report("--prose", "Étè ÉTÈ МРИ Мри\nDOSN’T RE\u{ad}CIEVE X\u{2060}O\n") == [
       "-:1:1: Étè -> Été",
       "-:1:5: ÉTÈ -> ÉTÉ",
       "-:1:9: МРИ -> МИР",
@@ -206,13 +223,13 @@ test "so they are in other alphabets, and despite curls and invisible marks" wit
       "-:2:17: X\u{2060}O -> OX",
     ]
 
-    expect cased_report("--prose --lines", "\u{ad}Wlak\n") == ["-:1:1: \u{ad}Wlak -> Walk"]
+    expect report("--prose --lines", "\u{ad}Wlak\n") == ["-:1:1: \u{ad}Wlak -> Walk"]
   })
 }
 
 test "corrections that come out alike are shown once, and the next moves up" with scenarios {
-  with_tool(() => {
-    expect cased_report("--prose -n 2", "Polis POLIS olish\nAlk ALK\n") == [
+  with_packed(cased_list, () => {
+    expect report("--prose -n 2", "Polis POLIS olish\nAlk ALK\n") == [
       "-:1:1: Polis -> Polish, Polio",
       "-:1:7: POLIS -> POLISH, POLIO",
       "-:1:13: olish -> Polish, polish",
@@ -223,11 +240,11 @@ test "corrections that come out alike are shown once, and the next moves up" wit
 }
 
 test "my own lists go by their spelling, whatever capitals a correction gets" with scenarios {
-  with_tool(() => {
+  with_packed(cased_list, () => {
     write_file("mine", "e-mail\nice cream\n")
     write_file("banned", "Polish\nFalk\ntalk\n")
     text = "E-mial\n ICE CRAEM\nIce craem\nPolsih\nAlk\n"
-    expect cased_report("--prose --lines --add mine --remove banned", text) == [
+    expect report("--prose --lines --add mine --remove banned", text) == [
       "-:1:1: E-mial -> E-mail",
       "-:2:2: ICE CRAEM -> ICE CREAM",
       "-:3:1: Ice craem -> Ice cream",
@@ -239,8 +256,8 @@ test "my own lists go by their spelling, whatever capitals a correction gets" wi
 
 test "a correction stays as listed if it would be reported in my capitals" with scenarios {
   command = "--prose {each("", "--lines")}"
-  with_tool(() => {
-    expect cased_report(command, "MCDONALD\nIPHONE\nSTRASE\nTis\nNd\n") == [
+  with_packed(cased_list, () => {
+    expect report(command, "MCDONALD\nIPHONE\nSTRASE\nTis\nNd\n") == [
       "-:1:1: MCDONALD -> McDonald",
       "-:2:1: IPHONE -> iPhone",
       "-:3:1: STRASE -> straße",
@@ -250,47 +267,45 @@ test "a correction stays as listed if it would be reported in my capitals" with 
 
     // Here other words let those capitals pass.
     write_file("mine", "strasse\n'Tis\n")
-    expect cased_report("{command} --add mine", "STRASE\nTis\n")
+    expect report("{command} --add mine", "STRASE\nTis\n")
       == ["-:1:1: STRASE -> STRASSE", "-:2:1: Tis -> 'Tis"]
   })
 }
 
-// Runs `check` with a dictionary that has a soft hyphen in one of its words.
-fn typeset_report(options: Str, document: Str) -> Text {
-  words = "care\nfull\ncareful\ndictionary\nit's\nwalk\n  C#\u{a0}\n#tag\nco\u{ad}op\nx\u{200c}\n"
-  expect run_command("pack - -o typeset", input: words).exit_code == 0
-  checked = run_command("check typeset {options}", input: document)
-  expect checked.exit_code == 1 and checked.stderr == ""
-  checked.stdout
-}
+// One of these words has a soft hyphen, and some have other marks at their ends.
+const typeset_list =
+  "care\nfull\ncareful\ndictionary\nit's\nwalk\n  C#\u{a0}\n#tag\nco\u{ad}op\nx\u{200c}\n"
 
 test "a listed word is packed whole, with the marks at its ends" with scenarios {
-  with_tool(() => {
-    expect typeset_report("", "C# #tag x\u{200c} walk\nC tag x\n")
-      == "-:2:1: C -> C#\n-:2:3: tag -> #tag\n-:2:7: x -> x\u{200c}\n"
+  with_packed(typeset_list, () => {
+    expect report("", "C# #tag x\u{200c} walk\nC tag x\n")
+      == ["-:2:1: C -> C#", "-:2:3: tag -> #tag", "-:2:7: x -> x\u{200c}"]
   })
 }
 
 test "an invisible mark doesn't cut a word, which is matched marks and all" with scenarios {
-  with_tool(() => {
+  with_packed(typeset_list, () => {
     text = "care\u{ad}ful co\u{ad}op coop \u{200e}walk\u{ad} care\u{2060}full\n"
-    expect typeset_report("", text)
-      == "-:1:1: care\u{ad}ful -> careful\n-:1:16: coop -> co\u{ad}op\n-:1:28: care\u{2060}full\n"
+    expect report("", text) == [
+      "-:1:1: care\u{ad}ful -> careful",
+      "-:1:16: coop -> co\u{ad}op",
+      "-:1:28: care\u{2060}full",
+    ]
 
     // A direction mark is printed as a control character is.
-    expect typeset_report("", "wa\u{200e}lk wa\u{200f}lk")
-      == "-:1:1: wa\u{fffd}lk -> walk\n-:1:7: wa\u{fffd}lk -> walk\n"
+    expect report("", "wa\u{200e}lk wa\u{200f}lk")
+      == ["-:1:1: wa\u{fffd}lk -> walk", "-:1:7: wa\u{fffd}lk -> walk"]
   })
 }
 
 test "with --prose, a word may stand for itself without its invisible marks" with scenarios {
-  with_tool(() => {
-    expect typeset_report("--prose", "Dic\u{ad}tion\u{ad}ary care\u{ad}full wla\u{2060}k\n")
-      == "-:1:14: care\u{ad}full -> careful\n-:1:24: wla\u{2060}k -> walk\n"
+  with_packed(typeset_list, () => {
+    expect report("--prose", "Dic\u{ad}tion\u{ad}ary care\u{ad}full wla\u{2060}k\n")
+      == ["-:1:14: care\u{ad}full -> careful", "-:1:24: wla\u{2060}k -> walk"]
     text = "It\u{ad}’\u{200e}s CARE\u{200f}\u{ad}FUL Co\u{ad}op\n\u{ad}wlak\u{ad}, full\n"
-    expect typeset_report("--prose", text) == "-:2:2: wlak -> walk\n"
-    expect typeset_report("--prose --lines", "\u{200e}Care\u{ad}ful\n care\u{ad}full\n")
-      == "-:2:2: care\u{ad}full -> careful\n"
+    expect report("--prose", text) == ["-:2:2: wlak -> walk"]
+    expect report("--prose --lines", "\u{200e}Care\u{ad}ful\n care\u{ad}full\n")
+      == ["-:2:2: care\u{ad}full -> careful"]
   })
 }
 
@@ -315,23 +330,23 @@ test "check goes on after a file that it can't read, and exits with 2" with scen
 
 test "a pack that's refused changes nothing" with scenarios {
   with_tool(() => {
-    before = read_file_bytes("dict")
-    expect run_command("pack list -o ./list")
-      == refusal("./list: the dictionary would overwrite the word list")
-    expect run_command("pack missing -o dict") == refusal("missing: no such file or folder")
     write_file("latin1", ['a', '\n', 0xe9])
-    expect run_command("pack latin1 -o dict") == refusal("latin1: line 2 isn't UTF-8")
-    expect read_file("list") == list and read_file_bytes("dict") == before
+    expect_no_file_changes(() => {
+      expect run_command("pack list -o ./list")
+        == refusal("./list: the dictionary would overwrite the word list")
+      expect run_command("pack missing -o dict") == refusal("missing: no such file or folder")
+      expect run_command("pack latin1 -o dict") == refusal("latin1: line 2 isn't UTF-8")
+    })
   })
 }
 
 test "a list with no words is refused" with scenarios {
   with_tool(() => {
-    before = read_file_bytes("dict")
-    expect run_command("pack - -o dict", input: "") == refusal("-: the list has no words")
     write_file("blank", "\u{feff}\n \t\r\n\u{a0}\n")
-    expect run_command("pack blank -o fresh") == refusal("blank: the list has no words")
-    expect read_file_bytes("dict") == before and read_file_bytes("fresh") is none
+    expect_no_file_changes(() => {
+      expect run_command("pack - -o dict", input: "") == refusal("-: the list has no words")
+      expect run_command("pack blank -o fresh") == refusal("blank: the list has no words")
+    })
   })
 }
 
@@ -346,11 +361,10 @@ test "an empty dictionary that an earlier version packed still opens" with scena
 }
 
 test "a list that comes through a pipe isn't overwritten" with scenarios {
-  with_tool(() => {
-    expect run_command("pack - -o list", input: list)
+  with_tool(() => expect_no_file_changes(() => {
+    expect run_command("pack - -o list", input: usual_list)
       == refusal("list: this isn't a packed dictionary, so it won't be replaced")
-    expect read_file("list") == list
-  })
+  }))
 }
 
 test "pack never replaces someone's text, wherever its words come from" (rest: List<u8>)
@@ -360,8 +374,9 @@ test "pack never replaces someone's text, wherever its words come from" (rest: L
   source = each("-", "other")
   with_tool(() => {
     write_file("mine", kept)
-    expect run_command("pack {source} -o mine", input: "a\n").exit_code == 2
-    expect read_file_bytes("mine") == kept
+    expect_no_file_changes(() => {
+      expect run_command("pack {source} -o mine", input: "a\n").exit_code == 2
+    })
   })
 }
 
@@ -391,11 +406,10 @@ test "a reader never sees half of a dictionary" with scenarios {
   with_tool(() => check_concurrent("pack other -o dict", each("words dict", "pack list -o dict")))
 }
 
+// The dictionary's words, and then the lists of my own that go with it.
+const base_list = "walk\nwalks\nwalked\nwalking\ntalk\ntalks\ntalked\ntalking\ncolor\ncolour\ncolours\nthe\npolish\nPolish\n"
+
 const own_files = [
-  (
-    "list",
-    "walk\nwalks\nwalked\nwalking\ntalk\ntalks\ntalked\ntalking\ncolor\ncolour\ncolours\nthe\npolish\nPolish\n",
-  ),
   ("mine", "stalk\r\n e-mail \n\ncolour\nwalk\n"),
   ("team", "C++\nbalk\ncafé\nstalk\n"),
   ("banned", "colour\ntalked\npolish\nabsent\n"),
@@ -416,17 +430,10 @@ const own_reports = """
 
 // Runs a test's commands on a machine that has a dictionary, and some lists of my own.
 fn with_own_lists(scene: fn()) {
-  with_tool(() => {
+  with_packed(base_list, () => {
     for (name, text) in own_files { write_file(name, text) }
-    expect run_command("pack list -o dict").exit_code == 0
     scene()
   })
-}
-
-fn expect_no_file_changes(scene: fn()) {
-  before = main_host().edit_disk(disk => copy disk.files)
-  scene()
-  expect main_host().edit_disk(disk => copy disk.files) == before
 }
 
 test "check accepts the words that I add, less those that I remove, in any order" with scenarios {
@@ -722,21 +729,19 @@ test "a list with only CRs between its words, or in UTF-16, is refused" with sce
   })
 }
 
-const heading_words =
+// Names and Greek words, with some stray CRs.
+const heading_list =
   "walk\r\n\rtalk\r\r\nParis\nApril\napis\nLondon\nMcDonald\nπρος\nμέσα\nοδός\nμας\n"
 
-// Runs `check --prose` with a dictionary that has names and Greek words.
-fn heading_report(options: Str, document: Str) -> List<Text> {
-  packed = run_command("pack - -o headings", input: heading_words)
-  expect packed.exit_code == 0 and packed.stderr.starts_with("packed 11 words")
-  checked = run_command("check headings --prose {options}", input: document)
-  expect checked.exit_code == 1 and checked.stderr == ""
-  checked.stdout.lines().map(line => "{line}")
+test "CRs around a list's words are ignored" with scenarios {
+  with_packed(heading_list, () => {
+    expect run_command("pack list -o dict").stderr.starts_with("packed 11 words")
+  })
 }
 
 test "a name is offered when I mistype its start" with scenarios {
-  with_tool(() => {
-    expect heading_report("", "APRIS OPARIS Apris apris\nOLNDON Ol\u{ad}ndon MCDONALD\n") == [
+  with_packed(heading_list, () => {
+    expect report("--prose", "APRIS OPARIS Apris apris\nOLNDON Ol\u{ad}ndon MCDONALD\n") == [
       "-:1:1: APRIS -> PARIS, APIS, APRIL",
       "-:1:7: OPARIS -> PARIS",
       "-:1:14: Apris -> Paris, Apis, April",
@@ -749,7 +754,7 @@ test "a name is offered when I mistype its start" with scenarios {
     write_file("mine", "Bob's\nNew york\nİzmir\n")
     write_file("banned", "Paris\n")
     text = "Obb’s\nEnw york\nIzmri\nApris\nCmDonald\n"
-    expect heading_report("--lines --add mine --remove banned", text) == [
+    expect report("--prose --lines --add mine --remove banned", text) == [
       "-:1:1: Obb’s -> Bob's",
       "-:2:1: Enw york -> New york",
       "-:3:1: Izmri -> İzmir",
@@ -760,8 +765,8 @@ test "a name is offered when I mistype its start" with scenarios {
 }
 
 test "a Greek word in capitals is corrected, wherever the slip puts its sigma" with scenarios {
-  with_tool(() => {
-    expect heading_report("", "ΠΡΣΟ ΠΡΟΣΑ ΠΡΟΣ ΟΔΣΌ\nΜΈΑΣ ΜΈΣ\n") == [
+  with_packed(heading_list, () => {
+    expect report("--prose", "ΠΡΣΟ ΠΡΟΣΑ ΠΡΟΣ ΟΔΣΌ\nΜΈΑΣ ΜΈΣ\n") == [
       "-:1:1: ΠΡΣΟ -> ΠΡΟΣ",
       "-:1:6: ΠΡΟΣΑ -> ΠΡΟΣ",
       "-:1:17: ΟΔΣΌ -> ΟΔΌΣ",
@@ -771,25 +776,15 @@ test "a Greek word in capitals is corrected, wherever the slip puts its sigma" w
 
     write_file("mine", "σ'ένας\n")
     write_file("banned", "μέσα\n")
-    expect heading_report("--lines --add mine --remove banned", "ΠΡ\u{ad}ΣΟ\nΣ’ΈΝΣΑ\nΜΈΣ\n")
+    expect report("--prose --lines --add mine --remove banned", "ΠΡ\u{ad}ΣΟ\nΣ’ΈΝΣΑ\nΜΈΣ\n")
       == ["-:1:1: ΠΡ\u{ad}ΣΟ -> ΠΡΟΣ", "-:2:1: Σ’ΈΝΣΑ -> Σ'ΈΝΑΣ", "-:3:1: ΜΈΣ -> ΜΑΣ"]
   })
 }
 
-const small_list =
-  "walk\nwalks\nwalked\nwalking\ntalk\ntalks\ntalked\ntalking\nsing\nsings\nsinging\n"
-
-// Runs a test's commands on a machine whose dictionary is the one in README.md.
-fn with_small_dictionary(scene: fn()) {
-  with_tool(() => {
-    expect run_command("pack - -o dict", input: small_list)
-      == CommandResult { stderr: "packed 11 words from 71 bytes into 47\n" }
-    scene()
-  })
-}
-
 test "a stem that lacks one of a set's endings is stored without that set" with scenarios {
-  with_small_dictionary(() => {
+  with_packed(small_list, () => {
+    expect run_command("pack list -o dict")
+      == CommandResult { stderr: "packed 11 words from 71 bytes into 47\n" }
     expect run_command("endings dict")
       == CommandResult { stdout: "1: - -ed -ing -s (2 stems: talk, walk)\n" }
     words = "sing singing sings talk talked talking talks walk walked walking walks "
@@ -798,7 +793,7 @@ test "a stem that lacks one of a set's endings is stored without that set" with 
 }
 
 test "pack keeps my notes, and check refuses a dictionary that's cut short" with scenarios {
-  with_small_dictionary(() => {
+  with_packed(small_list, () => {
     write_file("notes", "my own text\n")
     write_file("cut", "STEM\u{1}\u{1}\u{4}\0\u{2}ed\u{3}ing\u{1}s\u{4}sing\0")
     expect_no_file_changes(() => {
@@ -810,7 +805,7 @@ test "pack keeps my notes, and check refuses a dictionary that's cut short" with
 }
 
 test "my own words are ranked as corrections, and may have punctuation" with scenarios {
-  with_small_dictionary(() => {
+  with_packed(small_list, () => {
     write_file("mine", "Ton\nbon\nnot\non\ntan\nto\ntno\ntoe\ntorn\ntonn\ne-mail\nBose–Einstein\n")
     text = "ton 42 (Bose–Einstein), walk—e-mail\ne-mail/walk singed\n"
     expect run_command("check dict --add mine -n 9", input: text) == CommandResult {
@@ -822,7 +817,7 @@ test "my own words are ranked as corrections, and may have punctuation" with sce
 }
 
 test "--lines corrects a control character, and reports a number" with scenarios {
-  with_small_dictionary(() => {
+  with_packed(small_list, () => {
     expect run_command("check dict --lines", input: "  wal\u{1b}k\r\n\n42\n")
       == CommandResult { exit_code: 1, stdout: "-:1:3: wal\u{fffd}k -> walk\n-:3:1: 42\n" }
   })
@@ -830,7 +825,7 @@ test "--lines corrects a control character, and reports a number" with scenarios
 
 test "one capital isn't a heading, and one with no small form is followed but not forgiven"
     with scenarios {
-  with_small_dictionary(() => {
+  with_packed(small_list, () => {
     write_file("odd", "ας\nℂat\n")
     expect run_command("check dict --prose --add odd", input: "Σ ΣΣ ℂalk ℂALK ℂAT\n")
       == CommandResult {
