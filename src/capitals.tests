@@ -3,17 +3,17 @@ test "a word that has several capitals and no small letter is all in capitals" {
   expect style_of(word) == :all_capitals
 }
 
-test "any other that begins with a capital has just a first one" {
+test "any other word that begins with a capital has just a first one" {
   word = each("Wlak", "WAlk", "NASa", "X", "X2", "X語", "Мри", "STRAßE", "ǅep")
   expect style_of(word) == :first_capital
 }
 
-test "one that doesn't begin with a capital changes nothing" {
+test "a word that doesn't begin with a capital leaves its corrections as listed" {
   expect style_of(each("", "wlak", "wALK", "2ND", "'TIS", "語AB")) == :as_listed
   expect Style.as_listed.apply("iPhone") == "iPhone"
 }
 
-test "invisible marks don't count" {
+test "invisible marks don't change which capitals a word has" {
   mark = each("\u{ad}", "\u{2060}", "\u{200e}", "\u{200f}")
   expect style_of("{mark}X{mark}O") == :all_capitals
   expect style_of("{mark}{mark}X{mark}") == :first_capital
@@ -41,7 +41,7 @@ test "a correction is written in capitals in any alphabet, and nothing else chan
   expect Style.all_capitals.apply(entry) == all
 }
 
-test "one that has a capital of its own gets no first one" {
+test "a correction that has a capital of its own gets no first one" {
   entry = each("iPhone", "NASA", "Paris", "d'Été")
   expect Style.first_capital.apply(entry) == entry
   expect Style.all_capitals.apply("iPhone") == "IPHONE"

@@ -1,8 +1,6 @@
 // Compares the checker with a plain list, with and without --prose.
-import ./dictionary
 import ./invisible
-import ./packing
-import ./samples { is_one_slip, slip_place }
+import ./samples { is_one_slip, picked, slip_place, text_of, with_changes, with_words }
 import ./vocabulary { Changes }
 
 // `plain` is what a key becomes without its capital or its curl.
@@ -101,32 +99,31 @@ fn Checker.verdict(edit self, word: Word) -> List<Text>? {
 // Checks each word twice, so that the second answer is a remembered one.
 fn compare_with_list(list: [Word], document: [Word], is_prose: Bool) {
   listed = Set.of(list.map(word => typed_text(word))).keys().sorted()
-  file = packing.pack(listed.map(word => word[..]))
-  packed = dictionary.open(file)
-  accepted = Vocabulary(packed, Changes {})
-  var speller =
-    Checker(accepted, Options { prose: is_prose, lines: true, suggestions: listed.size })
-  for word in document + document {
-    meant = all_meanings(word, is_prose)
-    verdict = speller.verdict(word)
-    expect (verdict is none) == meant.any(entry => listed.has(entry))
-    offered = verdict else continue
-    near = list.filter(entry => {
-      targets(listed, word, entry, is_prose)
-        .any(target => meant.any(each => is_one_slip(each, target)))
-    })
+  with_words(listed, accepted => {
+    var speller =
+      Checker(accepted, Options { prose: is_prose, lines: true, suggestions: listed.size })
+    for word in document + document {
+      meant = all_meanings(word, is_prose)
+      verdict = speller.verdict(word)
+      expect (verdict is none) == meant.any(entry => listed.has(entry))
+      offered = verdict else continue
+      near = list.filter(entry => {
+        targets(listed, word, entry, is_prose)
+          .any(target => meant.any(each => is_one_slip(each, target)))
+      })
 
-    expect offered.sorted()
-      == Set.of(near.map(entry => shown(listed, word, entry, is_prose))).keys().sorted()
+      expect offered.sorted()
+        == Set.of(near.map(entry => shown(listed, word, entry, is_prose))).keys().sorted()
 
-    // Whatever a word may stand for, only capitals, curls and invisible marks are forgiven.
-    for entry in near {
-      b = plain_text(entry)
-      expect markings(word, is_prose)
-        .map(keys => plain_text(keys))
-        .any(a => a == b or is_one_slip(a, b))
+      // Whatever a word may stand for, only capitals, curls and invisible marks are forgiven.
+      for entry in near {
+        b = plain_text(entry)
+        expect markings(word, is_prose)
+          .map(keys => plain_text(keys))
+          .any(a => a == b or is_one_slip(a, b))
+      }
     }
-  }
+  })
 }
 
 test "the reports and their corrections are a plain list's" (
@@ -137,7 +134,7 @@ test "the reports and their corrections are a plain list's" (
   compare_with_list(list, document + list, is_prose)
 }
 
-test "so are those of every word of up to three characters" {
+test "every word of up to three keys is reported and corrected as by a plain list" {
   var words: List<Word> = Key.all.map(key => [key])
   for at in 0..56 {
     for key in Key.all { words.push(words[at] + [key]) }
@@ -187,16 +184,15 @@ test "my capitals keep the order of the corrections, and -n counts those that ar
   limit = each(1, 2, 5)
   entries = Map.of(list, entry => (typed_text(entry), entry))
   listed = entries.keys().sorted()
-  file = packing.pack(listed.map(word => word[..]))
-  packed = dictionary.open(file)
-  accepted = Vocabulary(packed, Changes {})
-  var speller = Checker(accepted, Options { prose: true, lines: true, suggestions: limit })
-  for word in document {
-    offered = speller.verdict(word) else continue
-    as_listed = ranked_entries(listed, typed_text(word))
-    in_order = Set.of(as_listed.map(entry => shown(listed, word, entries[entry], true))).keys()
-    expect offered == in_order.first_items(limit)
-  }
+  with_words(listed, accepted => {
+    var speller = Checker(accepted, Options { prose: true, lines: true, suggestions: limit })
+    for word in document {
+      offered = speller.verdict(word) else continue
+      as_listed = ranked_entries(listed, typed_text(word))
+      in_order = Set.of(as_listed.map(entry => shown(listed, word, entries[entry], true))).keys()
+      expect offered == in_order.first_items(limit)
+    }
+  })
 }
 
 table Mark      | char: Char {
@@ -208,27 +204,33 @@ table Mark      | char: Char {
 
 // Every kind of character that matters in finding a word. A sigma's small form depends on what's
 // around it.
-const glyphs = "aaAAΣσς'’\u{200d}\u{301}1-+—  ".char_list()
+const glyphs = "aaAAΣσς'’\u{200d}\u{301}1-+—  "
 
-fn glyph(pick: u8) -> Char { glyphs[Int(pick) % glyphs.size] }
+// Which of the dictionary, the added lists and the removed lists have a word.
+data Placing { is_packed: Bool, is_added: Bool, is_removed: Bool }
+
+// Spells each word with up to four characters of the alphabet, and leaves out the empty ones.
+fn placed_words(alphabet: Str, words: [(List<u8>, Placing)]) -> List<(Text, Placing)> {
+  words
+    .filter(word => not word.0.is_empty())
+    .map(word => (picked(alphabet, word.0.first_items(4)), word.1))
+}
 
 data Report { word: Text, column: Int, offered: List<Text> }
 
 fn reports_with(list: [Text], changes: Changes, options: Options, lines: [Text]) -> List<Report> {
-  listed = Set.of(list).keys().sorted()
-  file = packing.pack(listed.map(word => word[..]))
-  packed = dictionary.open(file)
-  accepted = Vocabulary(packed, changes)
-  var speller = Checker(accepted, options), found = List<Report>()
-  for line in lines {
-    speller.check_line(line, (word, column, offered) => found.push(Report {
-      word,
-      column,
-      offered,
-    }))
-  }
+  with_changes(list, changes, accepted => {
+    var speller = Checker(accepted, options), found = List<Report>()
+    for line in lines {
+      speller.check_line(line, (word, column, offered) => found.push(Report {
+        word,
+        column,
+        offered,
+      }))
+    }
 
-  found
+    found
+  })
 }
 
 fn reports(list: [Text], is_prose: Bool, line: Str) -> List<Report> {
@@ -237,12 +239,12 @@ fn reports(list: [Text], is_prose: Bool, line: Str) -> List<Report> {
 
 // Checks a line without its marks and with them. Each part is a glyph and the marks before it.
 fn expect_same_reports(list: [Text], is_prose: Bool, parts: [(List<Mark>, u8)]) {
-  var plain = "", marked = List<Char>(), places = List<Size>()
-  for (marks, pick) in parts {
-    marked.append(marks.map(mark => mark.char))
+  plain = picked(glyphs, parts.map(part => part.1))
+  var marked = List<Char>(), places = List<Size>()
+  for at, glyph in plain.char_list() {
+    marked.append(parts[at].0.map(mark => mark.char))
     places.push(marked.size)
-    marked.push(glyph(pick))
-    plain.push_char(glyph(pick))
+    marked.push(glyph)
   }
 
   expected = reports(list, is_prose, plain).map(report => {
@@ -254,8 +256,6 @@ fn expect_same_reports(list: [Text], is_prose: Bool, parts: [(List<Mark>, u8)]) 
   expect reports(list, is_prose, text_of(marked)) == expected
 }
 
-fn text_of(chars: [Char]) -> Text { chars.map(c => "{c}").join("") }
-
 test "words are found as if invisible marks weren't there" (parts: List<(List<Mark>, u8)>) {
   expect_same_reports(["unrelated"], each(false, true), parts)
 }
@@ -265,7 +265,7 @@ test "with --prose, invisible marks change no report and no correction" (
   cuts: List<(u8, u8)>,
 ) {
   // The list has pieces of the line, so that some words are known and others are one slip away.
-  line = parts.map(part => glyph(part.1))
+  line = picked(glyphs, parts.map(part => part.1)).char_list()
   list = cuts.flat_map(((start, size)) => {
     piece = text_of(line[Int(start) % (line.size + 1)..].first_items(1 + Int(size) % 6))
     [piece, unicode.lower(piece)].filter(word => word != "")
@@ -275,16 +275,14 @@ test "with --prose, invisible marks change no report and no correction" (
 }
 
 // Letters whose capitals are shared, missing, or more than one character.
-const odd_glyphs = "sSßẞiIıİσςΣǆǅǄᾳაᲐ'1\u{ad}".char_list()
+const odd_glyphs = "sSßẞiIıİσςΣǆǅǄᾳაᲐ'1\u{ad}"
 
 test "a correction that I paste in is never reported, and none is shown twice" (
   words: List<List<u8>>,
 ) {
   list = words
     .filter(picks => not picks.is_empty())
-    .map(
-      picks => text_of(picks.first_items(3).map(pick => odd_glyphs[Int(pick) % odd_glyphs.size]))
-    )
+    .map(picks => picked(odd_glyphs, picks.first_items(3)))
   lines = list.flat_map(word => [unicode.upper(word), "S{word}", "S{unicode.upper(word)}"])
   options = Options { prose: true, lines: true }
   found = reports_with(list, Changes {}, options, lines)
@@ -321,10 +319,8 @@ fn expect_ranked_as_by_list(list: [Text], changes: Changes, lines: [Text]) {
 test "with --prose, no correction is missed or out of order, whatever the letters" (
   words: List<(List<u8>, Placing)>,
 ) {
-  letters = each(alphabets).char_list()
-  placed = words.first_items(12).filter(word => not word.0.is_empty()).map(((picks, placing)) => {
-    (text_of(picks.first_items(4).map(pick => letters[Int(pick) % letters.size])), placing)
-  })
+  alphabet = each(alphabets)
+  placed = placed_words(alphabet, words.first_items(12))
 
   // Each word is typed with a slip at each end, and then in capitals and with a first one.
   lines = placed.flat_map(word => {
@@ -332,7 +328,7 @@ test "with --prose, no correction is missed or out of order, whatever the letter
     slipped = [
       chars[1..] + chars[..1],
       chars.first_items(2).reversed() + chars[min(2, chars.size)..],
-    ] + letters.flat_map(c => [[c] + chars, chars + [c]])
+    ] + alphabet.char_list().flat_map(c => [[c] + chars, chars + [c]])
     slipped
       .map(each => text_of(each))
       .flat_map(text => [unicode.upper(text), Style.first_capital.apply(unicode.lower(text)), text])
@@ -344,7 +340,7 @@ test "with --prose, no correction is missed or out of order, whatever the letter
   expect_ranked_as_by_list(list, Changes { added: Set.of(added), removed: Set.of(removed) }, lines)
 }
 
-test "nor is one for any word of up to three of those letters" {
+test "with --prose, no correction is missed for any word of up to three odd letters" {
   letters = each(alphabets).char_list()
   var words = letters.map(c => "{c}")
   for at in 0..letters.size * (letters.size + 1) {
@@ -357,7 +353,7 @@ test "nor is one for any word of up to three of those letters" {
   expect_ranked_as_by_list(list, Changes {}, words)
 }
 
-test "nor is one for any letter that has a case, whether it's listed or typed" {
+test "with --prose, no correction is missed for any letter that has a case, listed or typed" {
   for code in 0..0x20000 {
     c = Char.of(u32(code)) else continue
     if not is_big(c) and not unicode.is_lower(c) { continue }
@@ -377,7 +373,7 @@ test "nor is one for any letter that has a case, whether it's listed or typed" {
   }
 }
 
-test "nor is one for a long word, whose capitals may take more bytes or fewer" {
+test "with --prose, no correction is missed for a long word, whose capitals may change its size" {
   (odd, plain) = each(("σ", "σ"), ("ɐ", "ɐ"), ("ı", "i"), ("ΐ", "ι\u{308}\u{301}"))
   count = each(170, 340, 510, 1100)
   start = unicode.upper(odd.repeat(count))
@@ -401,27 +397,23 @@ test "a listed word passes by itself, wherever it has invisible marks" (gaps: [L
 }
 
 test "--prose drops the four invisible marks, and no other character" {
-  file = packing.pack(["ab"])
-  packed = dictionary.open(file)
-  accepted = Vocabulary(packed, Changes {})
-  for code in 0..0x11000 {
-    c = Char.of(u32(code)) else continue
-    expect knows(accepted, Options { prose: true }, "a{c}b") == Mark.all.any(mark => mark.char == c)
-  }
+  with_words(["ab"], accepted => {
+    for code in 0..0x11000 {
+      c = Char.of(u32(code)) else continue
+      expect knows(accepted, Options { prose: true }, "a{c}b")
+        == Mark.all.any(mark => mark.char == c)
+    }
+  })
 }
 
 test "the corrections stay right after the remembered ones are cleared" {
-  file = packing.pack(["ab"])
-  packed = dictionary.open(file)
-  accepted = Vocabulary(packed, Changes {})
-  var speller = Checker(accepted, Options {})
-  expect speller.corrections("ba") == ["ab"]
-  for n in 0..max_remembered { expect speller.corrections("too long {n}").is_empty() }
-  expect speller.remembered.size == 1 and speller.corrections("ba") == ["ab"]
+  with_words(["ab"], accepted => {
+    var speller = Checker(accepted, Options {})
+    expect speller.corrections("ba") == ["ab"]
+    for n in 0..max_remembered { expect speller.corrections("too long {n}").is_empty() }
+    expect speller.remembered.size == 1 and speller.corrections("ba") == ["ab"]
+  })
 }
-
-// Which of the dictionary, the added lists and the removed lists have a word.
-data Placing { is_packed: Bool, is_added: Bool, is_removed: Bool }
 
 fn expect_reports_as_if_packed(words: [(Text, Placing)], options: Options, lines: [Text]) {
   list = words.filter(word => word.1.is_packed).map(word => word.0)
@@ -445,9 +437,7 @@ test "with my own words, the reports are those of a dictionary of the accepted w
   words: List<(List<u8>, Placing)>,
   options: Options,
 ) {
-  placed = words
-    .filter(word => not word.0.is_empty())
-    .map(word => (text_of(word.0.first_items(4).map(pick => glyph(pick))), word.1))
+  placed = placed_words(glyphs, words)
 
   // Each word is typed as it is, and with a slip at each end.
   lines = placed.flat_map(word => [
@@ -460,7 +450,7 @@ test "with my own words, the reports are those of a dictionary of the accepted w
   expect_reports_as_if_packed(placed, options, lines)
 }
 
-test "so are they when my word is far longer than the dictionary's, or has new characters" {
+test "a word of mine is treated as if packed, even if it's far longer or has new characters" {
   start = "a".repeat(each(0, 20, 1020, 2000))
   placed = [
     ("go", Placing { is_packed: true, is_added: false, is_removed: false }),

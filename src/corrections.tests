@@ -1,12 +1,8 @@
-import ./dictionary
-import ./packing
-import ./samples { Language, Piece, is_one_slip, spell }
-import ./vocabulary { Changes }
+import ./samples { Language, Piece, is_one_slip, spell, with_words }
 
 fn suggested(list: Str, typed: Str, limit: Size = 10) -> Text {
-  file = packing.pack(list.words().list().sorted())
-  packed = dictionary.open(file)
-  suggest(Vocabulary(packed, Changes {}), [typed], limit).join(" ")
+  words = list.words().map(word => "{word}")
+  with_words(words, accepted => suggest(accepted, [typed], limit).join(" "))
 }
 
 test "each kind of slip is undone, in a stem, in an ending or between them" {
@@ -29,7 +25,7 @@ test "the likeliest corrections come first, up to the limit" {
   expect suggested(list, "ton", limit: 0) == ""
 }
 
-test "they come in the same order in a long word" {
+test "the corrections of a long word come in the same order" {
   list = "Ton_ bon_ not_ on_ tan_ to_ tno_ toe_ torn_ tonn_".replace("_", "𝒳".repeat(300))
   expect suggested(list, "ton" + "𝒳".repeat(300)).replace("𝒳", "")
     == "Ton tno tonn torn to on tan toe bon"
@@ -46,14 +42,14 @@ test "the corrections are just the listed words that are one slip away" (
   pieces: List<Piece>,
 ) {
   words = language.words()
-  file = packing.pack(words.map(word => word[..]))
-  packed = dictionary.open(file)
   near_misses =
     words.last_items(3).flat_map(word => ["{word}s", "é{word}", word.replace("in", "ni")])
-  for typed in near_misses + [spell(pieces.first_items(4))] {
-    expect suggest(Vocabulary(packed, Changes {}), [typed], words.size).sorted()
-      == words.filter(word => is_one_slip(typed, word))
-  }
+  with_words(words, accepted => {
+    for typed in near_misses + [spell(pieces.first_items(4))] {
+      expect suggest(accepted, [typed], words.size).sorted()
+        == words.filter(word => is_one_slip(typed, word))
+    }
+  })
 }
 
 test "a long beginning changes neither the corrections nor their order" (

@@ -1,10 +1,12 @@
-// Generated words, and slow, plain ways to measure a set and to tell a slip, for the tests of
-// several modules.
+// Generated words, a way to pack them, and slow, plain ways to measure a set and to tell a slip,
+// for the tests of several modules.
 
 import unicode
 import ./dictionary
 import ./layout { Layout }
+import ./packing
 import ./stem_table { Entry }
+import ./vocabulary { Changes, Vocabulary }
 
 // There are few pieces, so that words overlap. The two accents share their first byte.
 pub table Piece | text: Str {
@@ -36,6 +38,27 @@ pub fn Language.words(self) -> List<Text> {
   }
 
   words.keys().filter(word => word != "").sorted()
+}
+
+pub fn text_of(chars: [Char]) -> Text { chars.map(c => "{c}").join("") }
+
+// Turns generated bytes into a text, with a character of the alphabet for each.
+pub fn picked(alphabet: Str, picks: [u8]) -> Text {
+  chars = alphabet.char_list()
+  text_of(picks.map(pick => chars[Int(pick) % chars.size]))
+}
+
+// Packs some words, which may be in any order and may repeat. Calls `use` with the words that are
+// accepted after these changes.
+pub fn with_changes<R: Owned>(words: [Text], changes: Changes, use: fn(Vocabulary) -> R) -> R {
+  listed = Set.of(words).keys().sorted()
+  file = packing.pack(listed.map(word => word[..]))
+  packed = dictionary.open(file)
+  use(Vocabulary(packed, changes))
+}
+
+pub fn with_words<R: Owned>(words: [Text], use: fn(Vocabulary) -> R) -> R {
+  with_changes(words, Changes {}, use)
 }
 
 pub fn words_of(contents: Layout) -> List<Text> {

@@ -1,3 +1,5 @@
+import ./samples { picked }
+
 fn printed(text: Str, is_prose: Bool = false) -> Text {
   var counts = Map<Text, Int>()
   for word in text.words() { counts.increment(word) }
@@ -22,16 +24,15 @@ test "a word that only stands for one that's left out is printed" {
   expect printed("AΣ Aσ aσ", is_prose: true) == "AΣ aσ"
 }
 
-const glyphs = "aAΣσς'’\u{ad}".char_list()
+const glyphs = "aAΣσς'’\u{ad}"
 
 test "a word is printed just if it stands for no other that's printed" (
   spellings: List<List<u8>>,
   picks: List<u8>,
 ) {
   // Some of each word's readings are found too, and some of theirs.
-  var words = spellings
-    .filter(keys => not keys.is_empty())
-    .map(keys => keys.first_items(3).map(key => "{glyphs[Int(key) % glyphs.size]}").join(""))
+  var words =
+    spellings.filter(keys => not keys.is_empty()).map(keys => picked(glyphs, keys.first_items(3)))
   for pick in picks {
     readings = prose.readings(words.last() else return)
     words.push(readings[Int(pick) % readings.size])

@@ -1,18 +1,18 @@
 import ./layout { Layout }
-import ./packing
-import ./samples { Language }
+import ./samples { Language, with_changes, with_words }
 import ./stem_table { Entry }
 
 test "words are added and removed exactly, and removing wins" {
-  file = packing.pack(["Polish", "polish", "talk", "talked", "talks", "walk", "walked", "walks"])
-  packed = dictionary.open(file)
-  accepted = Vocabulary(packed, Changes {
+  words: List<Text> = ["Polish", "polish", "talk", "talked", "talks", "walk", "walked", "walks"]
+  changes = Changes {
     added: Set.of(["stalk", "walk", "both", "talked"]),
     removed: Set.of(["talked", "polish", "both", "absent"]),
-  })
+  }
 
-  expect accepted.accepts(each("stalk", "walk", "talk", "talks", "walked", "Polish"))
-  expect not accepted.accepts(each("stalks", "Stalk", "talked", "polish", "both", "absent", ""))
+  with_changes(words, changes, accepted => {
+    expect accepted.accepts(each("stalk", "walk", "talk", "talks", "walked", "Polish"))
+    expect not accepted.accepts(each("stalks", "Stalk", "talked", "polish", "both", "absent", ""))
+  })
 }
 
 test "the words and the counts are those of plain lists" (
@@ -31,12 +31,11 @@ test "the words and the counts are those of plain lists" (
     (before.has(word) or changes.added.has(word)) and not changes.removed.has(word)
   })
 
-  file = packing.pack(before.map(word => word[..]))
-  packed = dictionary.open(file)
-  accepted = Vocabulary(packed, changes)
-  expect accepted.words() == after
-  expect accepted.count_gained() == after.count(word => not before.has(word))
-  expect accepted.count_lost() == before.count(word => not after.has(word))
+  with_changes(before, changes, accepted => {
+    expect accepted.words() == after
+    expect accepted.count_gained() == after.count(word => not before.has(word))
+    expect accepted.count_lost() == before.count(word => not after.has(word))
+  })
 }
 
 test "a word that a file stores twice comes out once" {
@@ -54,25 +53,25 @@ test "a heading leads to each accepted word that's written so in capitals" {
     "LaTeX", "Straße", "latex", "latexes", "straSSe", "strasse", "ΐ", "προς", "προσ",
   ]
   at = each(0..=words.size)
-  file = packing.pack(words[..at].map(word => word[..]))
-  packed = dictionary.open(file)
-  accepted =
-    Vocabulary(packed, Changes { added: Set.of(words[at..]), removed: Set.of(["straSSe"]) })
-  expect accepted.spellings_of("LATEX").sorted() == ["LaTeX", "latex"]
-  expect accepted.spellings_of("STRASSE").sorted() == ["Straße", "strasse"]
-  expect accepted.spellings_of("ΠΡΟΣ").sorted() == ["προς", "προσ"]
-  expect accepted.spellings_of("Ι\u{308}\u{301}") == ["ΐ"]
-  expect accepted.spellings_of(each("", "LATE", "LATEXE", "latex")).is_empty()
+  changes = Changes { added: Set.of(words[at..]), removed: Set.of(["straSSe"]) }
+  with_changes(words[..at], changes, accepted => {
+    expect accepted.spellings_of("LATEX").sorted() == ["LaTeX", "latex"]
+    expect accepted.spellings_of("STRASSE").sorted() == ["Straße", "strasse"]
+    expect accepted.spellings_of("ΠΡΟΣ").sorted() == ["προς", "προσ"]
+    expect accepted.spellings_of("Ι\u{308}\u{301}") == ["ΐ"]
+    expect accepted.spellings_of(each("", "LATE", "LATEXE", "latex")).is_empty()
+  })
 }
 
-test "it does wherever the words are cut into stems and endings" (language: Language) {
+test "a heading leads to its words wherever they're cut into stems and endings" (
+  language: Language,
+) {
   words =
     language.words().flat_map(word => [word, word.replace("ss", "ß"), word.replace("in", "ıN")])
   listed = Set.of(words).keys().sorted()
-  file = packing.pack(listed.map(word => word[..]))
-  packed = dictionary.open(file)
-  accepted = Vocabulary(packed, Changes {})
-  for heading, spellings in listed.group_by(word => unicode.upper(word)) {
-    expect accepted.spellings_of(heading).sorted() == spellings
-  }
+  with_words(listed, accepted => {
+    for heading, spellings in listed.group_by(word => unicode.upper(word)) {
+      expect accepted.spellings_of(heading).sorted() == spellings
+    }
+  })
 }

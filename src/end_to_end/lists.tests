@@ -2,6 +2,7 @@
 
 import server/scenarios { CommandResult, read_file_bytes, run_command, write_file }
 import ../main { expect_no_file_changes, refusal, with_packed, with_tool }
+import ../samples { picked }
 import ./capitals { heading_list }
 import ./own_words { with_own_lists }
 
@@ -19,15 +20,11 @@ const paddings = (
   " \t\u{b}\u{c}\r\u{85}\u{a0}\u{1680}\u{2000}\u{2001}\u{2002}\u{2003}\u{2004}"
     + "\u{2005}\u{2006}\u{2007}\u{2008}\u{2009}\u{200a}\u{2028}\u{2029}\u{202f}\u{205f}\u{3000}"
     + "\u{feff}"
-).char_list()
-
-fn padding(picks: [u8]) -> Text {
-  picks.map(pick => "{paddings[Int(pick) % paddings.size]}").join("")
-}
+)
 
 test "no spaces around a word count, in a list or with --lines" (before: List<u8>, after: List<u8>)
     with scenarios {
-  (left, right) = (padding(before), padding(after))
+  (left, right) = (picked(paddings, before), picked(paddings, after))
   word = each("a", "¡à\u{a0}la!")
   text = "\n{left}{word}{right}\n{right}\n"
   with_tool(() => {
@@ -64,7 +61,7 @@ test "a list with no words is refused" with scenarios {
 
 test "a list is packed only if it has a word, and otherwise no file changes" (lines: List<List<u8>>)
     with scenarios {
-  blank = lines.map(picks => padding(picks)).join("\n")
+  blank = lines.map(picks => picked(paddings, picks)).join("\n")
   (source, out) = (each("-", "blank"), each("dict", "fresh"))
   with_tool(() => {
     write_file("blank", blank)
