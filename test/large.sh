@@ -1,6 +1,8 @@
 #!/bin/sh
-# Runs the built program, $PROGRAM, on about half a million words, and compares it with sort and comm.
+# Runs the built program, $PROGRAM, on large lists. The first has about half a million words, and the
+# answers are compared with those of sort and comm.
 set -eu
+. "$(dirname "$0")/helpers.sh"
 export LC_ALL=C
 
 # Each stem gets one of a few paradigms, now and then with a gap or a stray word. `regular` has every
@@ -33,24 +35,19 @@ sort -u list > listed
 "$PROGRAM" check dict list
 
 # Just the forms that aren't listed are reported.
-code=0
-"$PROGRAM" check dict regular -n 0 > report || code=$?
-[ "$code" = 1 ]
+expect_exit 1 "$PROGRAM" check dict regular -n 0
 sort -u regular | comm -23 - listed > unlisted
-cut -d ' ' -f 2 report | sort -u | cmp - unlisted
+cut -d ' ' -f 2 out | sort -u | cmp - unlisted
 
 # There are corrections, and each of them is listed.
-code=0
-head -n 20000 unlisted | "$PROGRAM" check dict > report || code=$?
-[ "$code" = 1 ]
-sed -n 's/.* -> //p' report | tr -d ',' | tr ' ' '\n' | sort -u > offered
+head -n 20000 unlisted | expect_exit 1 "$PROGRAM" check dict
+sed -n 's/.* -> //p' out | tr -d ',' | tr ' ' '\n' | sort -u > offered
 [ -s offered ]
 [ -z "$(comm -23 offered listed)" ]
 
 # --unknown lists the same forms, and adding them leaves nothing to report.
-code=0
-"$PROGRAM" check dict regular --unknown > unknown || code=$?
-[ "$code" = 1 ]
+expect_exit 1 "$PROGRAM" check dict regular --unknown
+mv out unknown
 sort unknown | cmp - unlisted
 "$PROGRAM" check dict regular --add unknown
 
@@ -58,12 +55,25 @@ sort unknown | cmp - unlisted
 awk 'NR % 500 == 0' unlisted > mine
 awk 'NR % 500 == 0' listed > banned
 head -n 20000 regular | cat - mine banned > document
-code=0
-"$PROGRAM" check dict document --add mine --remove banned > before || code=$?
-[ "$code" = 1 ]
+expect_exit 1 "$PROGRAM" check dict document --add mine --remove banned
+mv out before
 "$PROGRAM" update dict -o dict --add mine --remove banned 2> summary
 sort listed mine | comm -23 - banned > accepted
 echo "added $(grep -c . mine), removed $(grep -c . banned), total $(grep -c . accepted)" | cmp - summary
 "$PROGRAM" pack accepted -o expected
 cmp dict expected
 "$PROGRAM" check dict document | cmp - before
+
+# One word may be listed with every mix of capitals, which is 131,072 ways for 17 letters. It's
+# still corrected quickly.
+awk 'BEGIN {
+  for (n = 0; n < 131072; n++) {
+    word = ""
+    for (bit = 1; bit < 131072; bit *= 2) word = word (int(n / bit) % 2 ? "A" : "a")
+    print word
+  }
+}' | "$PROGRAM" pack - -o dict
+printf '%s\n' AAAAAAAAAAAAAAAAB > document
+printf '%s\n' "document:1:1: AAAAAAAAAAAAAAAAB -> AAAAAAAAAAAAAAAAA" > expected
+expect_exit 1 timeout 20 "$PROGRAM" check dict document --prose
+cmp out expected

@@ -1,13 +1,45 @@
 #!/bin/sh
-# Gives the built program, $PROGRAM, its input in every mix of roles and names. Through a pipe, it has
-# to do just what it does with an ordinary file, or refuse if that would take a second reading.
+# Tests the built program, $PROGRAM, with pipes: first in everyday uses, and then in every mix of roles
+# and names.
 set -eu
+. "$(dirname "$0")/helpers.sh"
 
 printf '%s\n' talk walk > list
 "$PROGRAM" pack list -o dict 2> err
 echo stalk > mine
 printf '%s\n' talk wlak > words
 ln -s /dev/stdin link
+
+# A list may come through a pipe, and isn't overwritten.
+printf '%s\n' talk talked talks walk walked walks > verbs
+"$PROGRAM" pack verbs -o verbs.stems 2> err
+cp verbs kept
+grep -v talk verbs | expect_exit 2 "$PROGRAM" pack - -o verbs
+cmp verbs kept
+cp verbs.stems replaced
+cat verbs | expect_exit 0 "$PROGRAM" pack - -o replaced
+cmp verbs.stems replaced
+
+# A pipe whose writer failed at once doesn't cost the dictionary.
+cat missing 2> /dev/null | expect_exit 2 "$PROGRAM" pack - -o replaced
+expect_text err 'stemspell: -: the list has no words'
+cmp verbs.stems replaced
+
+# A dictionary that's sent down a pipe arrives with nothing added.
+"$PROGRAM" pack verbs -o /dev/stdout 2> err | cat > piped
+cmp verbs.stems piped
+
+# My own list may be a pipe, and an updated dictionary may go down one.
+echo stalk | expect_exit 0 "$PROGRAM" check verbs.stems mine --add /dev/stdin
+cat verbs mine | "$PROGRAM" pack - -o expected 2> err
+"$PROGRAM" update verbs.stems --add mine -o /dev/stdout 2> err | cat > piped
+cmp expected piped
+
+# A pipe can't be my list or my dictionary, and my document too.
+echo wlak | expect_exit 2 "$PROGRAM" check verbs.stems --remove /dev/stdin
+expect_text err 'stemspell: /dev/stdin: this pipe can only be read once'
+cat verbs.stems | expect_exit 2 "$PROGRAM" check /dev/stdin
+expect_text err 'stemspell: /dev/stdin: this pipe can only be read once'
 
 # Prints all that a command does: its output, its exit code and the dictionary that it saves.
 outcome() {
@@ -25,8 +57,9 @@ expect_outcome() {
   outcome "$@" | diff expected - || { echo "that was for: $*"; exit 1; }
 }
 
-# Takes the names of the dictionary and the lists in the order that counts, whether the input is a
-# document too, and the command line.
+# Through a pipe, a command has to do just what it does with an ordinary file, or refuse if that would
+# take a second reading. This takes the names of the dictionary and the lists in the order that counts,
+# whether the input is a document too, and the command line.
 try() {
   first='' uses=0
   for name in $1; do
