@@ -1,93 +1,49 @@
-// Compares the checker with a plain list, with and without --prose.
-import ./invisible
-import ./samples { is_one_slip, picked, slip_place, text_of, with_changes, with_words }
+// Compares the checker with two slow models, each of which says why it's needed, and with itself on
+// inputs that should make no difference.
+
+import ./key_model {
+  Key, Word, Words, all_meanings, markings, plain_text, shown, targets, typed_text,
+}
+import ./ranking_model { is_big, ranked_entries }
+import ./samples { is_one_slip, picked, text_of, with_changes, with_words }
 import ./vocabulary { Changes }
 
-// `plain` is what a key becomes without its capital or its curl.
-table Key  | typed: Char | plain: Char | is_small: Bool | is_capital: Bool {
-  a        | 'a'         | 'a'         | true           | false
-  big_a    | 'A'         | 'a'         | false          | true
-  e        | 'é'         | 'é'         | true           | false
-  big_e    | 'É'         | 'é'         | false          | true
-  straight | '\''        | '\''        | false          | false
-  curly    | '’'         | '\''        | false          | false
-  soft     | '\u{ad}'    | '\u{ad}'    | false          | false
+// Every kind of character that matters in finding a word. A sigma's small form depends on what's
+// around it.
+const glyphs = "aaAAΣσς'’\u{200d}\u{301}1-+—  "
+
+// Which of the dictionary, the added lists and the removed lists have a word.
+data Placing { is_packed: Bool, is_added: Bool, is_removed: Bool }
+
+// Spells each word with up to four characters of the alphabet, and leaves out the empty ones.
+fn placed_words(alphabet: Str, words: [(List<u8>, Placing)]) -> List<(Text, Placing)> {
+  words
+    .filter(word => not word.0.is_empty())
+    .map(word => (picked(alphabet, word.0.first_items(4)), word.1))
 }
 
-type Word = List<Key> where 1 <= it.size <= 4
-type Words = List<Word> where it.size <= 40
+data Report { word: Text, column: Int, offered: List<Text> }
 
-fn typed_text(word: [Key]) -> Text { word.map(key => "{key.typed}").join("") }
-fn plain_text(word: [Key]) -> Text { word.map(key => "{key.plain}").join("") }
-
-// With --prose, a word may lose all of its invisible marks.
-fn markings(word: [Key], is_prose: Bool) -> List<List<Key>> {
-  if is_prose { [copy word, word.filter(key => key != :soft)] } else { [copy word] }
-}
-
-// Returns the entries that a word may stand for. It may lose its first capital, and its other
-// capitals if it starts with one and has no small letter, and all of its curls.
-fn meanings(word: [Key], is_prose: Bool) -> List<Text> {
-  if not is_prose or word.is_empty() { return [typed_text(word)] }
-  is_heading = word[0].is_capital and not word.any(key => key.is_small)
-  var found = List<Text>()
-  for choice in 0..8 {
-    (first, others, curls) = (choice & 1 != 0, choice & 2 != 0 and is_heading, choice & 4 != 0)
-    var entry = ""
-    for i, key in word {
-      is_plain = if key == :curly { curls } else if i == 0 { first } else { others }
-      entry.push_char(if is_plain { key.plain } else { key.typed })
+fn reports_with(list: [Text], changes: Changes, options: Options, lines: [Text]) -> List<Report> {
+  with_changes(list, changes, accepted => {
+    var speller = Checker(accepted, options), found = List<Report>()
+    for line in lines {
+      speller.check_line(line, (word, column, offered) => found.push(Report {
+        word,
+        column,
+        offered,
+      }))
     }
 
-    found.push(entry)
-  }
-
-  found
+    found
+  })
 }
 
-fn Key.capital(self) -> Key {
-  Key.all.first_where(key => key.is_capital and key.plain == @plain) else self
+fn reports(list: [Text], is_prose: Bool, line: Str) -> List<Report> {
+  reports_with(list, Changes {}, Options { prose: is_prose }, [line])
 }
 
-// Returns an entry in the capitals that suit a word.
-fn suited(word: [Key], entry: [Key]) -> List<Key> {
-  visible = word.filter(key => key != :soft)
-  if visible.is_empty() or not visible[0].is_capital { return entry }
-  if visible.count(key => key.is_capital) > 1 and not visible.any(key => key.is_small) {
-    return entry.map(key => key.capital())
-  }
-
-  if entry.any(key => key.is_capital) { return entry }
-  at = entry.find_where(key => key.is_small) else return entry
-  entry[..at] + [entry[at].capital()] + entry[at + 1..]
-}
-
-fn all_meanings(word: [Key], is_prose: Bool) -> List<Text> {
-  markings(word, is_prose).flat_map(keys => meanings(keys, is_prose))
-}
-
-// Returns an entry as it's offered for a word. It has to pass as it's written.
-fn shown(listed: [Text], word: [Key], entry: [Key], is_prose: Bool) -> Text {
-  styled = suited(word, entry)
-  passes = is_prose and all_meanings(styled, true).any(meant => listed.has(meant))
-  typed_text(if passes { styled } else { entry })
-}
-
-// Returns what a word may be one slip from, to get this entry. If it begins with a capital, a name
-// counts with a small first letter too. If it's all in capitals, so does the entry as it's shown.
-fn targets(listed: [Text], word: [Key], entry: [Key], is_prose: Bool) -> List<Text> {
-  var found: List<Text> = [typed_text(entry)]
-  starts_big = word.first_where(key => key != :soft)?.is_capital else false
-  if is_prose and starts_big and entry[0].is_capital and not entry[1..].any(key => key.is_capital) {
-    found.push(plain_text(entry[..1]) + typed_text(entry[1..]))
-  }
-
-  if starts_big and word.count(key => key.is_capital) > 1 and not word.any(key => key.is_small) {
-    found.push(shown(listed, word, entry, is_prose))
-  }
-
-  found
-}
+// Against the models, on seven keys.
 
 // Returns the corrections, or none if the word isn't reported.
 fn Checker.verdict(edit self, word: Word) -> List<Text>? {
@@ -145,38 +101,6 @@ test "every word of up to three keys is reported and corrected as by a plain lis
   compare_with_list(list, words, each(false, true))
 }
 
-fn is_big(c: Char) -> Bool {
-  unicode.is_upper(c) or unicode.category(c) == :titlecase_letter
-}
-
-// Compares a word with every entry, in every way that --prose allows, and returns those that are
-// one slip away. The likeliest come first, and one may come more than once.
-fn ranked_entries(listed: [Text], word: Str) -> List<Text> {
-  (style, readings) = (capitals.style_of(word), prose.readings(word))
-  spellings =
-    [word, invisible.without_marks(word)].flat_map(text => ["{text}", text.replace("’", "'")])
-  var found = List<((Int, Bool), Text)>()
-  for entry in listed {
-    var pairs = readings.map(reading => (reading, entry))
-    chars = entry.char_list()
-    if style != :as_listed and is_big(chars[0]) and chars.count(is_big) == 1 {
-      small = text_of([unicode.lower_char(chars[0])] + chars[1..])
-      pairs.append(readings.map(reading => (reading, small)))
-    }
-
-    heading = unicode.upper(entry)
-    if style == :all_capitals and prose.readings(heading).any(reading => listed.has(reading)) {
-      pairs.append(spellings.map(spelling => (spelling, heading)))
-    }
-
-    for (typed, meant) in pairs {
-      if slip_place(typed, meant) is some(place) { found.push((place, entry)) }
-    }
-  }
-
-  found.sorted().map(pair => pair.1)
-}
-
 test "my capitals keep the order of the corrections, and -n counts those that are shown" (
   list: Words,
   document: Words,
@@ -195,101 +119,7 @@ test "my capitals keep the order of the corrections, and -n counts those that ar
   })
 }
 
-table Mark      | char: Char {
-  soft_hyphen   | '\u{ad}'
-  word_joiner   | '\u{2060}'
-  left_to_right | '\u{200e}'
-  right_to_left | '\u{200f}'
-}
-
-// Every kind of character that matters in finding a word. A sigma's small form depends on what's
-// around it.
-const glyphs = "aaAAΣσς'’\u{200d}\u{301}1-+—  "
-
-// Which of the dictionary, the added lists and the removed lists have a word.
-data Placing { is_packed: Bool, is_added: Bool, is_removed: Bool }
-
-// Spells each word with up to four characters of the alphabet, and leaves out the empty ones.
-fn placed_words(alphabet: Str, words: [(List<u8>, Placing)]) -> List<(Text, Placing)> {
-  words
-    .filter(word => not word.0.is_empty())
-    .map(word => (picked(alphabet, word.0.first_items(4)), word.1))
-}
-
-data Report { word: Text, column: Int, offered: List<Text> }
-
-fn reports_with(list: [Text], changes: Changes, options: Options, lines: [Text]) -> List<Report> {
-  with_changes(list, changes, accepted => {
-    var speller = Checker(accepted, options), found = List<Report>()
-    for line in lines {
-      speller.check_line(line, (word, column, offered) => found.push(Report {
-        word,
-        column,
-        offered,
-      }))
-    }
-
-    found
-  })
-}
-
-fn reports(list: [Text], is_prose: Bool, line: Str) -> List<Report> {
-  reports_with(list, Changes {}, Options { prose: is_prose }, [line])
-}
-
-// Checks a line without its marks and with them. Each part is a glyph and the marks before it.
-fn expect_same_reports(list: [Text], is_prose: Bool, parts: [(List<Mark>, u8)]) {
-  plain = picked(glyphs, parts.map(part => part.1))
-  var marked = List<Char>(), places = List<Size>()
-  for at, glyph in plain.char_list() {
-    marked.append(parts[at].0.map(mark => mark.char))
-    places.push(marked.size)
-    marked.push(glyph)
-  }
-
-  expected = reports(list, is_prose, plain).map(report => {
-    (first, last) =
-      (places[report.column - 1], places[report.column + report.word.char_count() - 2])
-    Report { ..report, word: text_of(marked[first..=last]), column: first + 1 }
-  })
-
-  expect reports(list, is_prose, text_of(marked)) == expected
-}
-
-test "words are found as if invisible marks weren't there" (parts: List<(List<Mark>, u8)>) {
-  expect_same_reports(["unrelated"], each(false, true), parts)
-}
-
-test "with --prose, invisible marks change no report and no correction" (
-  parts: List<(List<Mark>, u8)>,
-  cuts: List<(u8, u8)>,
-) {
-  // The list has pieces of the line, so that some words are known and others are one slip away.
-  line = picked(glyphs, parts.map(part => part.1)).char_list()
-  list = cuts.flat_map(((start, size)) => {
-    piece = text_of(line[Int(start) % (line.size + 1)..].first_items(1 + Int(size) % 6))
-    [piece, unicode.lower(piece)].filter(word => word != "")
-  })
-
-  expect_same_reports(list, true, parts)
-}
-
-// Letters whose capitals are shared, missing, or more than one character.
-const odd_glyphs = "sSßẞiIıİσςΣǆǅǄᾳაᲐ'1\u{ad}"
-
-test "a correction that I paste in is never reported, and none is shown twice" (
-  words: List<List<u8>>,
-) {
-  list = words
-    .filter(picks => not picks.is_empty())
-    .map(picks => picked(odd_glyphs, picks.first_items(3)))
-  lines = list.flat_map(word => [unicode.upper(word), "S{word}", "S{unicode.upper(word)}"])
-  options = Options { prose: true, lines: true }
-  found = reports_with(list, Changes {}, options, lines)
-  expect found.all(report => Set.of(report.offered).size == report.offered.size)
-  expect reports_with(list, Changes {}, options, found.flat_map(report => report.offered))
-    .is_empty()
-}
+// Against the model of ranking, with odd letters.
 
 // Few characters, so that words overlap. Each set has some that don't pair off as "a" and "A" do.
 const alphabets = [
@@ -386,6 +216,80 @@ test "with --prose, no correction is missed for a long word, whose capitals may 
   )
 }
 
+// Corrections that are pasted in, or remembered.
+
+// Letters whose capitals are shared, missing, or more than one character.
+const odd_glyphs = "sSßẞiIıİσςΣǆǅǄᾳაᲐ'1\u{ad}"
+
+test "a correction that I paste in is never reported, and none is shown twice" (
+  words: List<List<u8>>,
+) {
+  list = words
+    .filter(picks => not picks.is_empty())
+    .map(picks => picked(odd_glyphs, picks.first_items(3)))
+  lines = list.flat_map(word => [unicode.upper(word), "S{word}", "S{unicode.upper(word)}"])
+  options = Options { prose: true, lines: true }
+  found = reports_with(list, Changes {}, options, lines)
+  expect found.all(report => Set.of(report.offered).size == report.offered.size)
+  expect reports_with(list, Changes {}, options, found.flat_map(report => report.offered))
+    .is_empty()
+}
+
+test "the corrections stay right after the remembered ones are cleared" {
+  with_words(["ab"], accepted => {
+    var speller = Checker(accepted, Options {})
+    expect speller.corrections("ba") == ["ab"]
+    for n in 0..max_remembered { expect speller.corrections("too long {n}").is_empty() }
+    expect speller.remembered.size == 1 and speller.corrections("ba") == ["ab"]
+  })
+}
+
+// Invisible marks.
+
+table Mark      | char: Char {
+  soft_hyphen   | '\u{ad}'
+  word_joiner   | '\u{2060}'
+  left_to_right | '\u{200e}'
+  right_to_left | '\u{200f}'
+}
+
+// Checks a line without its marks and with them. Each part is a glyph and the marks before it.
+fn expect_same_reports(list: [Text], is_prose: Bool, parts: [(List<Mark>, u8)]) {
+  plain = picked(glyphs, parts.map(part => part.1))
+  var marked = List<Char>(), places = List<Size>()
+  for at, glyph in plain.char_list() {
+    marked.append(parts[at].0.map(mark => mark.char))
+    places.push(marked.size)
+    marked.push(glyph)
+  }
+
+  expected = reports(list, is_prose, plain).map(report => {
+    (first, last) =
+      (places[report.column - 1], places[report.column + report.word.char_count() - 2])
+    Report { ..report, word: text_of(marked[first..=last]), column: first + 1 }
+  })
+
+  expect reports(list, is_prose, text_of(marked)) == expected
+}
+
+test "words are found as if invisible marks weren't there" (parts: List<(List<Mark>, u8)>) {
+  expect_same_reports(["unrelated"], each(false, true), parts)
+}
+
+test "with --prose, invisible marks change no report and no correction" (
+  parts: List<(List<Mark>, u8)>,
+  cuts: List<(u8, u8)>,
+) {
+  // The list has pieces of the line, so that some words are known and others are one slip away.
+  line = picked(glyphs, parts.map(part => part.1)).char_list()
+  list = cuts.flat_map(((start, size)) => {
+    piece = text_of(line[Int(start) % (line.size + 1)..].first_items(1 + Int(size) % 6))
+    [piece, unicode.lower(piece)].filter(word => word != "")
+  })
+
+  expect_same_reports(list, true, parts)
+}
+
 test "a listed word passes by itself, wherever it has invisible marks" (gaps: [List<Mark>; 8]) {
   var listed = ""
   for i, c in each("a", "it's", "¡¿a-b?!").char_list() {
@@ -406,14 +310,7 @@ test "--prose drops the four invisible marks, and no other character" {
   })
 }
 
-test "the corrections stay right after the remembered ones are cleared" {
-  with_words(["ab"], accepted => {
-    var speller = Checker(accepted, Options {})
-    expect speller.corrections("ba") == ["ab"]
-    for n in 0..max_remembered { expect speller.corrections("too long {n}").is_empty() }
-    expect speller.remembered.size == 1 and speller.corrections("ba") == ["ab"]
-  })
-}
+// My own words.
 
 fn expect_reports_as_if_packed(words: [(Text, Placing)], options: Options, lines: [Text]) {
   list = words.filter(word => word.1.is_packed).map(word => word.0)
