@@ -43,8 +43,7 @@
 - `pack` and `update` print their summaries to standard error, so that `-o /dev/stdout` gives just the
   dictionary.
 - If another run replaces OUT's dictionary during an `update`, the `update` starts over, so two at once
-  keep each other's words. A `pack` that saves just as an `update` does may fail with "it's busy", or
-  in the last instant be overwritten.
+  keep each other's words.
 - A dictionary from an earlier version opens even if it's empty or has words with a CR or NUL, and
   `update` keeps such words. No list can name one, so to drop it, edit what `words` prints and pack that.
 - A pipe that would be read twice is refused before any file is read, so that message comes before any
@@ -59,10 +58,7 @@
 - Words are compared by their characters, with no normalization, so "é" isn't "e" and an accent.
 - A listed word with punctuation, such as "e-mail", "etc." or "C++", passes if it's the only word
   between two blanks or long dashes, and has at most two punctuation marks at each end. One with a long
-  dash in it has to be the only word between two blanks, and one with a space in it can only be
-  matched with `--lines`.
-- Removing a word takes out just that entry. With `--prose`, "Polish" still passes if "polish" is
-  accepted, and "e-mail" always does if "e" and "mail" are.
+  dash in it has to be the only word between two blanks.
 - A word includes the invisible marks inside it and none at its ends, or with `--lines`, all of its
   line's. They don't count as punctuation, and a listed word that begins or ends with some passes where
   it's written with just those. `--prose` keeps all of a word's marks or drops them all, and never adds
